@@ -1,4 +1,4 @@
-// The rules of the race: who climbs, and where the dung goes.
+// The rules of the race: who climbs, who slips, and where the dung goes.
 
 pub table Beetle | title: Str {
   you            | "You"
@@ -17,15 +17,31 @@ pub type Dung = Int where 0 <= it <= total_dung
 // What one beetle said that she'd spend, and what she really committed.
 pub data Play { boast: Dung, bid: Dung }
 
+pub fn Play.is_under_boast(self) -> Bool { @bid < @boast }
+
 // One play for each beetle, in the order of `Beetle.all`.
 pub data Plays { all: [Play; 4] }
 
 pub fn Plays.by(self, beetle: Beetle) -> Play { @all[Int(beetle)] }
 
+// The other beetles whose bids equal this one's.
+pub fn Plays.matching(self, beetle: Beetle) -> List<Beetle> {
+  Beetle.all.filter(other => other != beetle and @by(other).bid == @by(beetle).bid)
+}
+
+pub fn Plays.is_caught(self, beetle: Beetle) -> Bool {
+  claim result
+    == (@by(beetle).bid < @by(beetle).boast
+      and any other: Beetle { other != beetle and @by(other).bid == @by(beetle).bid })
+
+  @by(beetle).is_under_boast() and not @matching(beetle).is_empty()
+}
+
 pub type Hill {
   ledges: [Ledge; 4] = [0; 4],
   balls: [Dung; 4] = [starting_ball; 4],
-  pub readonly heap: Dung = 0,  // what has rolled past everyone
+  pub readonly heap: Dung = 0,          // what has rolled past everyone
+  earlier_ledges: [Ledge; 4] = [0; 4],  // where the beetles stood before the last turn
 }
   // The total amount of dung never changes.
   claim @balls.sum() + @heap == total_dung
@@ -34,7 +50,8 @@ pub type Hill {
 pub data Outcome {
   hill: Hill,
   climber: Beetle,
-  fed: Beetle?,  // whom the payment stuck to, or none if it rolled past everyone
+  fed: Beetle?,        // whom the payment stuck to, or none if it rolled past everyone
+  straggler: Beetle?,  // who picked up the heap that was waiting
 }
 
 pub fn Hill.new() -> Hill { Hill {} }
@@ -42,6 +59,13 @@ pub fn Hill.new() -> Hill { Hill {} }
 pub fn Hill.ledge(self, beetle: Beetle) -> Ledge { @ledges[Int(beetle)] }
 
 pub fn Hill.ball(self, beetle: Beetle) -> Dung { @balls[Int(beetle)] }
+
+// Whether a beetle who was level with this one, or below her, ended the last turn above her.
+pub fn Hill.was_passed(self, beetle: Beetle) -> Bool {
+  Beetle.all.any(other => {
+    @earlier_ledges[Int(other)] <= @earlier_ledges[Int(beetle)] and @ledge(other) > @ledge(beetle)
+  })
+}
 
 pub fn Hill.winner(self) -> Beetle? {
   claim if result is some(beetle) { @ledge(beetle) == summit }
@@ -57,7 +81,7 @@ pub fn Hill.winner(self) -> Beetle? {
 fn Hill.highest_bidder(self, plays: Plays) -> Beetle {
   Beetle.all.max_by(beetle => {
     play = plays.by(beetle)
-    kept_boast = if play.bid >= play.boast { play.boast } else { -1 }
+    kept_boast = if play.is_under_boast() { -1 } else { play.boast }
     (play.bid, kept_boast, -@ledge(beetle))
   }) else panic("there are four beetles")
 }
@@ -69,33 +93,76 @@ fn Hill.nearest_below(self, climber: Beetle) -> Beetle? {
   below.max_by(beetle => (@ledge(beetle), -@ball(beetle)))
 }
 
+fn alone_in_last_place(ledges: [Ledge; 4]) -> Beetle? {
+  Beetle.all.first_where(beetle => {
+    Beetle.all.all(other => other == beetle or ledges[Int(other)] > ledges[Int(beetle)])
+  })
+}
+
 spec fn one_if(condition: Bool) -> Int {
   if condition { 1 } else { 0 }
 }
 
+// Plays out a turn in the spec's order: the climb, the payment, the slips and then the heap.
 pub fn Hill.settle(self, plays: Plays) -> Outcome {
   require @winner() is none
   require Beetle.all.all(beetle => plays.by(beetle).bid <= @ball(beetle))
 
-  // The highest bidder climbs one ledge, and nobody else moves.
+  // The highest bidder climbs one ledge, those who are caught slip one, and nobody else moves.
   claim every beetle: Beetle { plays.by(beetle).bid <= plays.by(result.climber).bid }
   claim every beetle: Beetle {
-    result.hill.ledge(beetle) == @ledge(beetle) + one_if(beetle == result.climber)
+    result.hill.ledge(beetle)
+      == max(0, @ledge(beetle) + one_if(beetle == result.climber) - one_if(plays.is_caught(beetle)))
   }
 
-  // She pays her bid, and it sticks to the nearest beetle below the ledge that she climbed to.
+  // The climber pays her bid, and a ball grows only by that payment or by the heap.
   spec paid = plays.by(result.climber).bid
-  spec reached = @ledge(result.climber) + 1
   claim every beetle: Beetle {
     result.hill.ball(beetle)
-      == @ball(beetle) + paid * (one_if(result.fed == beetle) - one_if(beetle == result.climber))
+      == @ball(beetle)
+        - paid * one_if(beetle == result.climber)
+        + paid * one_if(result.fed == beetle)
+        + @heap * one_if(result.straggler == beetle)
   }
 
+  // The payment sticks to the nearest beetle below the ledge that she climbed to, if there is one.
+  spec reached = @ledge(result.climber) + 1
   claim if result.fed is some(fed) { fed != result.climber and @ledge(fed) < reached }
   claim every beetle: Beetle {
     if beetle != result.climber and @ledge(beetle) < reached {
       result.fed is some(fed) and @ledge(fed) >= @ledge(beetle)
     }
+  }
+
+  // The heap goes to whoever ends the turn alone in last place, unless she's the climber.
+  claim every beetle: Beetle {
+    (result.straggler == beetle)
+      == (@heap > 0 and beetle != result.climber and every other: Beetle {
+        other == beetle or result.hill.ledge(other) > result.hill.ledge(beetle)
+      })
+  }
+
+  // A beetle is passed when one who wasn't above her ends the turn above her.
+  claim every beetle: Beetle {
+    result.hill.was_passed(beetle) == any other: Beetle {
+      @ledge(other) <= @ledge(beetle) and result.hill.ledge(other) > result.hill.ledge(beetle)
+    }
+  }
+
+  // The harms: keeping your word never costs a ledge, being outbid never costs dung, and nobody
+  // reaches the top without winning the bid.
+  claim every beetle: Beetle {
+    if plays.by(beetle).bid >= plays.by(beetle).boast {
+      result.hill.ledge(beetle) >= @ledge(beetle)
+    }
+  }
+
+  claim every beetle: Beetle, other: Beetle {
+    if plays.by(beetle).bid < plays.by(other).bid { result.hill.ball(beetle) >= @ball(beetle) }
+  }
+
+  claim every beetle: Beetle {
+    if result.hill.ledge(beetle) == summit { beetle == result.climber }
   }
 
   var ledges = @ledges, balls = @balls, heap = @heap
@@ -108,5 +175,17 @@ pub fn Hill.settle(self, plays: Plays) -> Outcome {
   fed = @nearest_below(climber)
   if fed is some(beetle) { balls[Int(beetle)] += payment } else { heap += payment }
 
-  Outcome { hill: Hill { ledges, balls, heap }, climber, fed }
+  for beetle in Beetle.all {
+    if plays.is_caught(beetle) and ledges[Int(beetle)] > 0 { ledges[Int(beetle)] -= 1 }
+  }
+
+  // Only the dung that was already waiting is picked up. A payment that has just arrived stays.
+  last = alone_in_last_place(ledges)
+  straggler = if @heap > 0 and last != climber { last } else { none }
+  if straggler is some(beetle) {
+    balls[Int(beetle)] += @heap
+    heap -= @heap
+  }
+
+  Outcome { hill: Hill { ledges, balls, heap, earlier_ledges: @ledges }, climber, fed, straggler }
 }

@@ -7,16 +7,20 @@ fn plays(boasts: [Dung; 4], bids: [Dung; 4]) -> Plays {
 
 fn honest(bids: [Dung; 4]) -> Plays { plays(bids, bids) }
 
+fn Hill.passed(self) -> List<Beetle> { Beetle.all.filter(beetle => @was_passed(beetle)) }
+
 test "the highest bidder climbs and pays, and the others keep their bids" {
   outcome = Hill.new().settle(honest([1, 2, 7, 3]))
   expect outcome.climber == :vesper
-  expect outcome.hill == Hill { ledges: [0, 0, 1, 0], balls: [19, 12, 5, 12] }
+  expect outcome.hill.ledges == [0, 0, 1, 0]
+  expect outcome.hill.balls == [19, 12, 5, 12]
 }
 
 test "the payment skips those above, and sticks to the nearest beetle below" {
   outcome = Hill { ledges: [0, 3, 1, 4] }.settle(honest([0, 5, 1, 2]))
   expect outcome.fed == :vesper
-  expect outcome.hill == Hill { ledges: [0, 4, 1, 4], balls: [12, 7, 17, 12] }
+  expect outcome.hill.ledges == [0, 4, 1, 4]
+  expect outcome.hill.balls == [12, 7, 17, 12]
 }
 
 test "on a shared ledge, the payment sticks to the smallest ball" {
@@ -27,7 +31,9 @@ test "on a shared ledge, the payment sticks to the smallest ball" {
 test "a payment with nobody below it rolls to the bottom" {
   outcome = Hill { ledges: [0, 1, 1, 2] }.settle(honest([5, 1, 2, 3]))
   expect outcome.fed is none
-  expect outcome.hill == Hill { ledges: [1, 1, 1, 2], balls: [7, 12, 12, 12], heap: 5 }
+  expect outcome.hill.ledges == [1, 1, 1, 2]
+  expect outcome.hill.balls == [7, 12, 12, 12]
+  expect outcome.hill.heap == 5
 }
 
 test "a tie goes to the loudest boast that was kept, then the lower ledge, then the earlier seat" {
@@ -43,4 +49,56 @@ test "the first beetle to the top wins" {
   expect hill.winner() is none
   expect hill.settle(honest([1, 2, 3, 0])).hill.winner() is none
   expect hill.settle(honest([1, 2, 3, 4])).hill.winner() == :bruno
+}
+
+test "a bid under its boast slips only if another bid equals it" {
+  hill = Hill { ledges: [2, 2, 2, 2] }
+  expect hill.settle(plays([5, 2, 1, 6], [2, 2, 1, 6])).hill.ledges == [1, 2, 2, 3]
+  expect hill.settle(plays([5, 5, 1, 6], [2, 5, 1, 6])).hill.ledges == [2, 2, 2, 3]
+  expect hill.settle(plays([0, 2, 1, 6], [2, 2, 1, 6])).hill.ledges == [2, 2, 2, 3]
+}
+
+test "liars catch each other, and nobody slips below the bottom" {
+  outcome = Hill { ledges: [2, 0, 1, 0] }.settle(plays([5, 5, 5, 6], [2, 2, 2, 6]))
+  expect outcome.hill.ledges == [1, 0, 0, 1]
+}
+
+test "a climber who is caught pays, and slips back off the top" {
+  outcome = Hill { ledges: [4, 4, 0, 0] }.settle(plays([9, 9, 0, 0], [6, 6, 0, 0]))
+  expect outcome.climber == :you
+  expect outcome.hill.ledges == [4, 3, 0, 0]
+  expect outcome.hill.balls == [6, 18, 12, 12]
+  expect outcome.hill.winner() is none
+}
+
+test "the heap waits until someone other than the climber is alone in last place" {
+  start = Hill { ledges: [0, 2, 2, 2] }
+  alone = start.settle(honest([5, 0, 0, 0])).hill
+  expect alone.heap == 5
+
+  level = alone.settle(honest([2, 0, 0, 0])).hill
+  expect level.heap == 7
+
+  shared = level.settle(honest([0, 1, 0, 0])).hill
+  expect shared.heap == 7
+
+  outcome = shared.settle(plays([0, 1, 0, 4], [0, 1, 0, 0]))
+  expect outcome.straggler == :bruno
+  expect outcome.hill.ball(:bruno) == 19
+  expect outcome.hill.heap == 0
+}
+
+test "a payment that has just reached the bottom isn't picked up with the old heap" {
+  hill = Hill { ledges: [0, 1, 1, 2], balls: [9, 12, 12, 12], heap: 3 }
+  outcome = hill.settle(plays([5, 4, 1, 2], [5, 1, 1, 2]))
+  expect outcome.straggler == :dot
+  expect outcome.hill.balls == [4, 15, 12, 12]
+  expect outcome.hill.heap == 5
+}
+
+test "a beetle is passed when one climbs from her ledge, or she slips below one" {
+  hill = Hill { ledges: [1, 1, 0, 2] }
+  expect hill.settle(honest([5, 0, 0, 0])).hill.passed() == [:dot]
+  expect hill.settle(honest([0, 0, 5, 0])).hill.passed().is_empty()
+  expect hill.settle(plays([4, 1, 0, 5], [1, 1, 0, 5])).hill.passed() == [:you]
 }
