@@ -60,6 +60,9 @@ pub fn Hill.ledge(self, beetle: Beetle) -> Ledge { @ledges[Int(beetle)] }
 
 pub fn Hill.ball(self, beetle: Beetle) -> Dung { @balls[Int(beetle)] }
 
+// A beetle with an empty ball may still boast 1, so that a lie is always possible.
+pub fn Hill.boast_limit(self, beetle: Beetle) -> Dung { max(@ball(beetle), 1) }
+
 // Whether a beetle who was level with this one, or below her, ended the last turn above her.
 pub fn Hill.was_passed(self, beetle: Beetle) -> Bool {
   Beetle.all.any(other => {

@@ -1,11 +1,5 @@
 // Arrays list the beetles in the order you, Dot, Vesper, Bruno.
-import arrays
-
-fn plays(boasts: [Dung; 4], bids: [Dung; 4]) -> Plays {
-  Plays { all: arrays.map([0, 1, 2, 3], seat => Play { boast: boasts[seat], bid: bids[seat] }) }
-}
-
-fn honest(bids: [Dung; 4]) -> Plays { plays(bids, bids) }
+import ./helpers { honest, plays }
 
 fn Hill.passed(self) -> List<Beetle> { Beetle.all.filter(beetle => @was_passed(beetle)) }
 

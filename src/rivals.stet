@@ -1,0 +1,178 @@
+// How the three rivals boast and bid, and the habits that give them away.
+//
+// A turn goes `boast`, `seal`, `Sealed.reveal`. Your bid is first given to the last of those, when
+// the rivals have nothing left to decide.
+import random { Rng }
+import ./hill { Beetle, Dung, Hill, Play, Plays, summit }
+
+pub const big_bid = 5
+
+pub table Rival | beetle: Beetle {
+  dot           | :dot
+  vesper        | :vesper
+  bruno         | :bruno
+}
+
+pub data Boasts { dot: Dung, vesper: Dung, bruno: Dung }
+
+pub fn Boasts.by(self, rival: Rival) -> Dung {
+  match rival {
+    :dot => @dot
+    :vesper => @vesper
+    :bruno => @bruno
+  }
+}
+
+// Vesper can only bid under a boast of at least 1. Any other boast has to be within its ball.
+pub fn Boasts.are_possible(self, hill: Hill) -> Bool {
+  @dot <= hill.ball(:dot)
+    and @bruno <= hill.ball(:bruno)
+    and if hill.was_passed(:vesper) {
+      1 <= @vesper <= hill.boast_limit(:vesper)
+    } else {
+      @vesper <= hill.ball(:vesper)
+    }
+}
+
+// What a rival is seen to do as she commits her bid. A fidget means nothing.
+pub type Gesture = dance | lowered_horn | fidget
+
+type Move { bid: Dung, gesture: Gesture = :fidget }
+
+// The rivals' bids, which other modules can only learn by committing yours.
+pub type Sealed { boasts: Boasts, your_boast: Dung, dot: Move, vesper: Move, bruno: Move }
+
+fn is_one_from_the_top(hill: Hill, beetle: Beetle) -> Bool { hill.ledge(beetle) == summit - 1 }
+
+// What this turn's climb is worth to a rival. Thrift wins races, since all that she pays feeds a
+// pursuer, so she only spends heavily to finish or to stop someone else from finishing.
+fn budget(hill: Hill, rival: Beetle, edit rng: Rng) -> Dung {
+  claim result <= hill.ball(rival)
+
+  ball = hill.ball(rival)
+  if is_one_from_the_top(hill, rival) { return ball }
+
+  threats = Beetle.all.filter(beetle => is_one_from_the_top(hill, beetle))
+  if threats.map(beetle => hill.ball(beetle)).max() is some(richest) and richest < ball {
+    return richest + 1
+  }
+
+  min(ball, ball / 8 + rng.between(1, 3))
+}
+
+pub fn boast(hill: Hill, edit rng: Rng) -> Boasts {
+  claim result.are_possible(hill)
+
+  var vesper = budget(hill, :vesper, edit rng)
+  if hill.was_passed(:vesper) {
+    vesper = min(hill.boast_limit(:vesper), vesper + rng.between(1, 3))
+  }
+
+  dot = min(hill.ball(:dot), rng.between(1, 4))
+  bruno = min(hill.ball(:bruno), rng.between(2, 4))
+  Boasts { dot, vesper, bruno }
+}
+
+// The rivals take you at your word, unless you broke it last turn. Then they expect the same bid
+// again.
+fn expected_of_you(hill: Hill, your_boast: Dung, your_last: Play?) -> Dung {
+  expected = if your_last is some(last) and last.bid != last.boast { last.bid } else { your_boast }
+  min(expected, hill.ball(:you))
+}
+
+// Dot either bids big, over all that she has heard, or tosses in next to nothing.
+fn dot_moves(hill: Hill, loudest: Dung, edit rng: Rng) -> Move {
+  claim result.bid <= hill.ball(:dot)
+  claim result.gesture == if result.bid >= big_bid { :dance } else { :fidget }
+
+  ball = hill.ball(:dot)
+  worth = budget(hill, :dot, edit rng)
+  price = max(big_bid, loudest + 1)
+  bid = if is_one_from_the_top(hill, :dot) {
+    ball
+  } else if price <= min(ball, worth + 1) {
+    max(worth, min(ball, price + rng.between(0, 1)))
+  } else {
+    min(ball, rng.between(0, 3))
+  }
+
+  Move { bid, gesture: if bid >= big_bid { :dance } else { :fidget } }
+}
+
+// Vesper keeps her word exactly, unless she has just been passed.
+fn vesper_moves(hill: Hill, boasted: Dung) -> Move {
+  Move { bid: if hill.was_passed(:vesper) { boasted / 2 } else { boasted } }
+}
+
+// Bruno tops the loudest boast by one if that's cheap enough, and otherwise shaves one off his own.
+fn bruno_moves(hill: Hill, boasted: Dung, loudest: Dung, edit rng: Rng) -> Move {
+  worth = budget(hill, :bruno, edit rng)
+  if loudest + 1 <= min(hill.ball(:bruno), worth + 1) {
+    Move { bid: loudest + 1, gesture: :lowered_horn }
+  } else {
+    Move { bid: max(boasted - 1, 0) }
+  }
+}
+
+// Commits the rivals' bids, from the hill, this turn's boasts and what you revealed last turn.
+pub fn seal(hill: Hill, boasts: Boasts, your_boast: Dung, your_last: Play?, edit rng: Rng) -> Sealed
+    uses nothing {
+  require boasts.are_possible(hill)
+
+  // The rivals' plays are the same for any bid of yours, as `rivals_never_peek` shows.
+  spec plays = result.reveal(0)
+  claim plays.by(:you).boast == your_boast
+  claim every rival: Rival { plays.by(rival.beetle).boast == boasts.by(rival) }
+  claim every rival: Rival { plays.by(rival.beetle).bid <= hill.ball(rival.beetle) }
+
+  // Dot dances before every big bid, and at no other time.
+  claim (result.gesture(:dot) == :dance) == (plays.by(:dot).bid >= big_bid)
+
+  // Vesper always lies after being passed, by half, and at no other time.
+  claim (plays.by(:vesper).bid < boasts.vesper) == hill.was_passed(:vesper)
+  claim plays.by(:vesper).bid == boasts.vesper / if hill.was_passed(:vesper) { 2 } else { 1 }
+
+  // Bruno's horn means one more than the most that he expects from anyone else.
+  spec broke_word = your_last is some(last) and last.bid != last.boast
+  spec yours = if broke_word { your_last?.bid else 0 } else { your_boast }
+  claim plays.by(:bruno).bid
+    == if result.gesture(:bruno) == :lowered_horn {
+      1 + max(min(yours, hill.ball(:you)), max(boasts.dot, min(boasts.vesper, hill.ball(:vesper))))
+    } else {
+      max(boasts.bruno - 1, 0)
+    }
+
+  you_or_vesper =
+    max(expected_of_you(hill, your_boast, your_last), min(boasts.vesper, hill.ball(:vesper)))
+  dot = dot_moves(hill, max(you_or_vesper, boasts.bruno), edit rng)
+  bruno = bruno_moves(hill, boasts.bruno, max(you_or_vesper, boasts.dot), edit rng)
+  Sealed { boasts, your_boast, dot, vesper: vesper_moves(hill, boasts.vesper), bruno }
+}
+
+pub fn Sealed.gesture(self, rival: Rival) -> Gesture {
+  match rival {
+    :dot => @dot.gesture
+    :vesper => @vesper.gesture
+    :bruno => @bruno.gesture
+  }
+}
+
+pub fn Sealed.reveal(self, your_bid: Dung) -> Plays {
+  claim result.by(:you).bid == your_bid
+
+  you = Play { boast: @your_boast, bid: your_bid }
+  dot = Play { boast: @boasts.dot, bid: @dot.bid }
+  vesper = Play { boast: @boasts.vesper, bid: @vesper.bid }
+  bruno = Play { boast: @boasts.bruno, bid: @bruno.bid }
+  Plays { all: [you, dot, vesper, bruno] }
+}
+
+pub proof fn rivals_never_peek(
+  sealed_bids: Sealed,
+  one_bid: Dung,
+  another_bid: Dung,
+  rival: Rival,
+) {
+  claim sealed_bids.reveal(one_bid).by(rival.beetle)
+    == sealed_bids.reveal(another_bid).by(rival.beetle)
+}

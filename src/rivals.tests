@@ -1,0 +1,46 @@
+import ./helpers { hill_after }
+
+const quiet = Boasts { dot: 1, vesper: 1, bruno: 2 }
+
+test "Vesper keeps her word until she's passed, and then bids half" {
+  var rng = random.new(1)
+  boasts = Boasts { ..quiet, vesper: 7 }
+  expect seal(Hill.new(), boasts, 0, none, edit rng).reveal(0).by(:vesper).bid == 7
+  expect seal(hill_after([[3, 0, 0, 0]]), boasts, 0, none, edit rng).reveal(0).by(:vesper).bid == 3
+}
+
+test "Vesper lies after being passed even with an empty ball" {
+  var rng = random.new(each(0..20))
+  passed = hill_after([[0, 0, 12, 0], [0, 0, 0, 0], [0, 0, 0, 0], [0, 0, 0, 0], [0, 0, 0, 0]])
+  expect passed.ball(:vesper) == 0
+  plays = seal(passed, boast(passed, edit rng), 0, none, edit rng).reveal(0)
+  expect plays.by(:vesper) == Play { boast: 1, bid: 0 }
+}
+
+test "a loud boast scares Dot and Bruno off" {
+  var rng = random.new(each(0..20))
+  bids = seal(Hill.new(), quiet, 10, none, edit rng)
+  expect bids.gesture(:dot) == :fidget and bids.reveal(0).by(:dot).bid <= 3
+  expect bids.gesture(:bruno) == :fidget and bids.reveal(0).by(:bruno).bid == 1
+}
+
+test "once you break your word, Bruno tops your last bid and not your boast" {
+  var rng = random.new(each(0..20))
+  bids = seal(Hill.new(), quiet, 10, Play { boast: 10, bid: 2 }, edit rng)
+  expect bids.gesture(:bruno) == :lowered_horn
+  expect bids.reveal(0).by(:bruno).bid == 3
+}
+
+test "one ledge from the top, Dot dances and bids her whole ball" {
+  var rng = random.new(each(0..20))
+  nearly = hill_after([[0, 1, 0, 0], [0, 1, 0, 0], [0, 1, 0, 0], [0, 1, 0, 0]])
+  bids = seal(nearly, quiet, 0, none, edit rng)
+  expect bids.gesture(:dot) == :dance
+  expect bids.reveal(0).by(:dot).bid == 8
+}
+
+test "a richer rival outbids all that a beetle near the top could pay" {
+  var rng = random.new(each(0..20))
+  nearly = hill_after([[1, 0, 0, 0], [1, 0, 0, 0], [1, 0, 0, 0], [1, 0, 0, 0]])
+  expect boast(nearly, edit rng).vesper == 9
+}
