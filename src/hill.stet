@@ -7,6 +7,10 @@ pub table Beetle | title: Str {
   bruno          | "Bruno"
 }
 
+// The order in which the beetles boast, which also settles dead heats. You have the last word, so
+// you lose those.
+pub const speaking_order: [Beetle; 4] = [:bruno, :dot, :vesper, :you]
+
 pub const summit = 5
 pub const starting_ball = 12
 pub const total_dung = 4 * starting_ball
@@ -82,7 +86,7 @@ pub fn Hill.winner(self) -> Beetle? {
 // Equal bids go to the loudest boast that was kept, and then to the beetle who is lower on the
 // hill.
 fn Hill.highest_bidder(self, plays: Plays) -> Beetle {
-  Beetle.all.max_by(beetle => {
+  speaking_order.max_by(beetle => {
     play = plays.by(beetle)
     kept_boast = if play.is_under_boast() { -1 } else { play.boast }
     (play.bid, kept_boast, -@ledge(beetle))
@@ -92,7 +96,7 @@ fn Hill.highest_bidder(self, plays: Plays) -> Beetle {
 // The payment falls after the climb, so the ledge that the climber has just left is below her. If
 // several beetles share the nearest ledge, it sticks to the one with the smallest ball.
 fn Hill.nearest_below(self, climber: Beetle) -> Beetle? {
-  below = Beetle.all.filter(beetle => beetle != climber and @ledge(beetle) <= @ledge(climber))
+  below = speaking_order.filter(beetle => beetle != climber and @ledge(beetle) <= @ledge(climber))
   below.max_by(beetle => (@ledge(beetle), -@ball(beetle)))
 }
 

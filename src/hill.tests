@@ -7,7 +7,7 @@ test "the highest bidder climbs and pays, and the others keep their bids" {
   outcome = Hill.new().settle(honest([1, 2, 7, 3]))
   expect outcome.climber == :vesper
   expect outcome.hill.ledges == [0, 0, 1, 0]
-  expect outcome.hill.balls == [19, 12, 5, 12]
+  expect outcome.hill.balls == [12, 12, 5, 19]
 }
 
 test "the payment skips those above, and sticks to the nearest beetle below" {
@@ -30,12 +30,13 @@ test "a payment with nobody below it rolls to the bottom" {
   expect outcome.hill.heap == 5
 }
 
-test "a tie goes to the loudest boast that was kept, then the lower ledge, then the earlier seat" {
+test "a tie goes to the loudest boast that was kept, then the lower ledge, then the earlier speaker" {
   hill = Hill { ledges: [1, 2, 0, 0] }
   expect hill.settle(plays([3, 4, 9, 0], [4, 4, 4, 4])).climber == :dot
   expect hill.settle(plays([0, 9, 9, 9], [4, 4, 4, 4])).climber == :you
-  expect hill.settle(honest([4, 4, 0, 4])).climber == :bruno
-  expect hill.settle(honest([0, 0, 0, 0])).climber == :vesper
+  expect hill.settle(honest([4, 4, 4, 0])).climber == :vesper
+  expect hill.settle(honest([0, 0, 0, 0])).climber == :bruno
+  expect Hill.new().settle(honest([3, 0, 3, 0])).climber == :vesper
 }
 
 test "the first beetle to the top wins" {
@@ -59,9 +60,9 @@ test "liars catch each other, and nobody slips below the bottom" {
 
 test "a climber who is caught pays, and slips back off the top" {
   outcome = Hill { ledges: [4, 4, 0, 0] }.settle(plays([9, 9, 0, 0], [6, 6, 0, 0]))
-  expect outcome.climber == :you
-  expect outcome.hill.ledges == [4, 3, 0, 0]
-  expect outcome.hill.balls == [6, 18, 12, 12]
+  expect outcome.climber == :dot
+  expect outcome.hill.ledges == [3, 4, 0, 0]
+  expect outcome.hill.balls == [18, 6, 12, 12]
   expect outcome.hill.winner() is none
 }
 

@@ -7,10 +7,11 @@ import ./hill { Beetle, Dung, Hill, Play, Plays, summit }
 
 pub const big_bid = 5
 
+// The rivals, in their speaking order.
 pub table Rival | beetle: Beetle {
+  bruno         | :bruno
   dot           | :dot
   vesper        | :vesper
-  bruno         | :bruno
 }
 
 pub data Boasts { dot: Dung, vesper: Dung, bruno: Dung }
