@@ -1,0 +1,49 @@
+import ./helpers { hill_after, honest, plays }
+
+fn told(before: Hill, revealed: Plays) -> List<Text> {
+  turn_lines(before, revealed, before.settle(revealed))
+}
+
+test "the hill shows each beetle's ledge and ball" {
+  expect hill_lines(hill_after([[0, 12, 0, 0], [0, 0, 0, 1], [5, 0, 0, 0], [3, 0, 0, 0]])) == [
+    `  TOP ⚑__`,
+    `    4 ▒▒▒\__`,
+    `    3 ▒▒▒▒▒▒\__`,
+    `    2 ▒▒▒▒▒▒▒▒▒\__ YOU •4`,
+    `    1 ▒▒▒▒▒▒▒▒▒▒▒▒\__ Bruno ●23  Dot •3`,
+    `    0 ▒▒▒▒▒▒▒▒▒▒▒▒▒▒▒\__ Vesper ●18`,
+  ]
+}
+
+test "a climb, and whom it feeds and passes" {
+  expect told(Hill.new(), honest([0, 4, 0, 0])) == [
+    "Dot climbs to ledge 1.",
+    "The payment of 4 tumbles down and sticks to Bruno.",
+    "Just passed: Bruno, Vesper and you.",
+  ]
+}
+
+test "a tie, and liars who are caught" {
+  expect told(hill_after([[1, 0, 0, 0]]), plays([3, 0, 2, 0], [0, 0, 0, 0])) == [
+    "Bruno climbs to ledge 1, winning the tie.",
+    "It costs nothing at all.",
+    "Caught by Bruno, Dot and you! Vesper skids about at the bottom.",
+    "Caught by Bruno, Dot and Vesper! You slip back to ledge 0.",
+    "Just passed: Dot, Vesper and you.",
+  ]
+}
+
+test "dung rolls to the bottom, and a straggler picks it up" {
+  behind = hill_after([[0, 1, 0, 0], [0, 0, 1, 0], [0, 0, 0, 1]])
+  expect told(behind, honest([4, 0, 0, 0]))
+    == ["You climb to ledge 1.", "The payment of 4 rolls past everyone, and waits at the bottom."]
+
+  waiting = behind.settle(honest([4, 0, 0, 0])).hill
+  expect hill_lines(waiting)[5].ends_with(`\__ (heap: 4)`)
+  expect told(waiting, plays([1, 3, 2, 0], [1, 1, 2, 0]))
+    .has("Dot scoops up the heap of 4, as the straggler.")
+}
+
+test "every hill fits in 80 columns" (now: Hill) {
+  expect hill_lines(now).all(line => line.char_count() <= 80)
+}
