@@ -1,0 +1,84 @@
+// What the rivals are heard to say and seen to do. Only the wording is left to chance: each tell
+// always has the same key words, and no fidget has them.
+import random { Rng }
+import ./hill { Dung, Hill }
+import ./rivals { Gesture, Rival }
+
+const bruno_taunts: List<Text> = [
+  "Mind the horn.",
+  "I've shoved bigger than you by accident.",
+  "My ball has its own weather.",
+  "I was rolling elephant before you hatched.",
+  "This hill is flat, to me.",
+  "I can pull a thousand of me. I've counted.",
+]
+
+const dot_taunts: List<Text> = [
+  "Give or take, darlings!",
+  "I steer by the Milky Way, you know.",
+  "Six legs, and not a dull one among them.",
+  "Or was it some other number? La la la.",
+  "Do try to keep up!",
+  "Last one up is a housefly!",
+]
+
+const vesper_taunts: List<Text> = [
+  "My family was sacred in Egypt.",
+  "One does not haggle.",
+  "Kindly stay downwind.",
+  "It is a vintage ball. Wildebeest, north slope.",
+  "I rolled the sun up this morning. You're welcome.",
+]
+
+const vesper_grudges: List<Text> = [
+  "Passed. Me. How very interesting.",
+  "I am not upset about being passed.",
+  "Pass me, would you? I keep a list.",
+  "Nobody passes a scarab twice.",
+]
+
+const dances: List<Text> = [
+  "dances on her ball, humming",
+  "climbs up and dances on her ball",
+  "dances on her ball, twice around",
+]
+
+const lowered_horns: List<Text> = [
+  "lowers his horn",
+  "snorts, and lowers his horn",
+  "lowers his horn, and paws the ground",
+]
+
+const fidgets: List<Text> = [
+  "sniffs the wind",
+  "cleans an antenna",
+  "pats down a loose crumb",
+  "squints at the summit",
+  "shoos a fly",
+  "counts legs, and gets six",
+  "hums",
+  "snorts",
+]
+
+fn pick(lines: [Text], edit rng: Rng) -> Text { rng.choice(lines) else panic("no list is empty") }
+
+pub fn boast_line(now: Hill, rival: Rival, boast: Dung, edit rng: Rng) -> Text {
+  taunt = match rival {
+    :bruno => pick(bruno_taunts, edit rng)
+    :dot => pick(dot_taunts, edit rng)
+    :vesper if now.was_passed(:vesper) => pick(vesper_grudges, edit rng)
+    :vesper => pick(vesper_taunts, edit rng)
+  }
+
+  "  {rival.beetle.title.pad_end(6)} boasts {"{boast}.".pad_end(3)} \"{taunt}\""
+}
+
+pub fn gesture_line(rival: Rival, gesture: Gesture, edit rng: Rng) -> Text {
+  action = match gesture {
+    :dance => pick(dances, edit rng)
+    :lowered_horn => pick(lowered_horns, edit rng)
+    :fidget => pick(fidgets, edit rng)
+  }
+
+  "  {rival.beetle.title} {action}."
+}
