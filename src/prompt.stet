@@ -1,0 +1,61 @@
+// Asks the player for an amount, a whole line at a time.
+import io
+import ./hill { Dung, summit }
+
+// The player quit, or the input ended.
+pub data Left {}
+
+pub const rules = """
+  Each turn has one good line up the slope. First to the top, {summit} ledges up, wins.
+    * Everyone BOASTS how much of their ball they'll spend, then BIDS in secret.
+    * The highest bidder climbs a ledge, and is the only one who pays.
+    * The payment sticks to the nearest beetle below. If it rolls past everyone,
+      it waits in a heap for the next beetle to be left alone in last place.
+    * Bid under your boast, and you slip a ledge if anyone's bid equals yours.
+    * A tie goes to the loudest boast that was kept, then to the lower beetle,
+      then to whoever boasted first.
+  Your rivals seal their bids before you make yours, and they all have habits.
+  Type a number or "all". You can also type "help" or "quit".
+  """
+
+type Answer = amount(Dung) | help | quit | unusable
+
+fn understand(line: [u8], ball: Dung, limit: Dung) -> Answer {
+  require ball <= limit
+  claim if result is :amount(amount) { amount <= limit }
+
+  word = line.trim().lower_ascii().utf8_lossy()
+  match word {
+    "all" => :amount(ball)
+    "help" | "h" | "?" => :help
+    "quit" | "q" => :quit
+    else => if word.to_int() is some(number) and 0 <= number <= limit {
+      :amount(number)
+    } else {
+      :unusable
+    }
+  }
+}
+
+// Asks until it gets a number from 0 to `limit`, or `all`, which stands for `ball`.
+pub fn ask_amount(edit input: io.Reader, question: Str, ball: Dung, limit: Dung) -> Dung {
+  require ball <= limit
+  claim if succeeds { result <= limit }
+
+  loop {
+    Console.print("{question} (0-{limit})")
+    line = input.read_line() else fail Left {}
+    match understand(line, ball, limit) {
+      :amount(amount) => return amount
+      :help => Console.print(rules)
+      :quit => fail Left {}
+      :unusable => Console.print("Type a whole number from 0 to {limit}, or all, help or quit.")
+    }
+  }
+}
+
+expect understand(" 7 ", 12, 12) == :amount(7)
+expect understand("ALL", 0, 1) == :amount(0)
+expect understand("1", 0, 1) == :amount(1)
+expect understand(each("13", "-1", "", "2.5", "three", "99999999999999999999"), 12, 12) == :unusable
+expect understand([0xff], 12, 12) == :unusable

@@ -1,0 +1,85 @@
+// Runs a race at the terminal.
+import colors { ColorSupport }
+import io
+import random { Rng }
+import ./hill { Beetle, Dung, Hill, Play }
+import ./poster
+import ./prompt
+import ./rivals { Boasts, Rival, Sealed }
+import ./story
+import ./voices
+
+pub type Race {
+  pub readonly hill: Hill = Hill.new(),
+  turn: Int = 1,
+  your_last: Play? = none,
+  // The wording has its own generator, so that adding a taunt doesn't change how a seed plays.
+  decisions: Rng,
+  wording: Rng,
+  support: ColorSupport,
+}
+
+pub fn Race.new(seed: u64, support: ColorSupport) -> Race {
+  Race { decisions: random.stream(seed, 0), wording: random.stream(seed, 1), support }
+}
+
+fn print_lines(lines: [Text]) {
+  for line in lines { Console.print(line) }
+}
+
+fn ask_boast(edit input: io.Reader, now: Hill) -> Dung {
+  prompt.ask_amount(edit input, "What do you boast?", now.ball(:you), now.boast_limit(:you))
+}
+
+fn ask_bid(edit input: io.Reader, now: Hill, boast: Dung) -> Dung {
+  question = "You boasted {boast}. What do you really bid?"
+  prompt.ask_amount(edit input, question, now.ball(:you), now.ball(:you))
+}
+
+fn Race.play_turn(edit self, edit input: io.Reader) {
+  require @hill.winner() is none
+
+  // Rivals never peek: they seal their bids once, before you're asked for yours, and the turn is
+  // settled with those bids and the one that you gave.
+  claim before ask_bid(_, _, _) { rivals.seal returned _ }
+  claim rivals.seal.calls.size <= 1
+  claim before Hill.settle(_, plays) {
+    last rivals.seal returned bids and last ask_bid returned bid and plays == bids.reveal(bid)
+  }
+
+  before = @hill
+  Console.print("\nTurn {@turn}")
+  print_lines(story.hill_lines(before))
+
+  boasts = rivals.boast(before, edit @decisions)
+  for rival in Rival.all {
+    Console.print(voices.boast_line(before, rival, boasts.by(rival), edit @wording))
+  }
+
+  boast = ask_boast(edit input, before)
+  bids = rivals.seal(before, boasts, boast, @your_last, edit @decisions)
+  for rival in Rival.all {
+    Console.print(voices.gesture_line(rival, bids.gesture(rival), edit @wording))
+  }
+
+  plays = bids.reveal(ask_bid(edit input, before, boast))
+  outcome = before.settle(plays)
+  Console.print("")
+  print_lines(poster.lines(plays, @support))
+  print_lines(story.turn_lines(before, plays, outcome))
+
+  @hill = outcome.hill
+  @your_last = plays.by(:you)
+  @turn += 1
+}
+
+// Plays until someone reaches the top, and returns her.
+pub fn Race.play(edit self, edit input: io.Reader) -> Beetle {
+  claim if succeeds { @hill.ledge(result) == hill.summit }
+  claim before Race.play_turn(race, _) { race.hill.winner() is none }
+
+  loop {
+    if @hill.winner() is some(winner) { return winner }
+    @play_turn(edit input)
+  }
+}
