@@ -18,16 +18,13 @@ fn main() -> u8 {
 
   Console.print("BOAST AND SHOVE\n")
   Console.print(prompt.rules)
-  winner = game.play(edit input) catch e {
+  game.play(edit input) catch e {
     match e {
-      prompt.Left(_) => {
-        Console.print("You roll your ball off home. That was --seed {seed}.")
-        return 0
-      }
+      prompt.Left(_) => Console.print("You roll your ball off home.")
       io.Error(reason) => return io.report(1, "boast-and-shove: {reason}")
     }
   }
 
-  Console.print("\nThe winner: {winner.title}! That was --seed {seed}.")
+  Console.print("To run this race again, use --seed {seed}")
   0
 }

@@ -63,7 +63,7 @@ test "a mistake or a call for help asks again, and changes nothing" with scenari
 test "quitting, or the end of the input, leaves the race" with scenarios {
   with_game(() => {
     expect printed(5, each("", "3\n", "q\n3\n", "3\nquit\n"))
-      .ends_with("You roll your ball off home. That was --seed 5.\n")
+      .ends_with("You roll your ball off home.\nTo run this race again, use --seed 5\n")
   })
 }
 
@@ -80,5 +80,30 @@ test "a bad option is refused" with scenarios {
   with_game(() => {
     expect run_command("--seed dung").exit_code == 2
     expect run_command("--help").stdout.contains("--seed")
+  })
+}
+
+// Reads the hills back from the output, as a player would see them.
+test "every hill that's shown has 48 dung, and the beetle at the top is named the winner" (
+  seed: u16,
+  answer: Small,
+) with scenarios {
+  with_game(() => {
+    output = printed(seed, "{answer}\nall\n0\n".repeat(300))
+    expect output.lines().all(line => line.char_count() <= 80)
+
+    hills = output.split_text("  TOP ").list()[1..].map(rest => rest.lines()[..6].join(" "))
+    for shown in hills { expect dung_in(shown) == 48 }
+
+    on_top = hills.map(shown => shown.words().list()[1])
+    expect on_top[..on_top.size - 1].all(word => word == "4")
+    expect output.contains("\n{on_top[on_top.size - 1].upper_ascii()} WIN")
+  })
+}
+
+fn dung_in(shown: Str) -> Int {
+  marked = shown.replace("·", "#").replace("•", "#").replace("●", "#").replace("heap: ", "#")
+  marked.replace(")", "").split('#').list()[1..].sum(rest => {
+    rest.cut(' ').0.to_int() else panic("a number follows each mark")
   })
 }

@@ -5,12 +5,12 @@ import random { Rng }
 import ./hill { Beetle, Dung, Hill, Play }
 import ./poster
 import ./prompt
-import ./rivals { Boasts, Rival, Sealed }
+import ./rivals { Rival }
 import ./story
 import ./voices
 
 pub type Race {
-  pub readonly hill: Hill = Hill.new(),
+  hill: Hill = Hill.new(),
   turn: Int = 1,
   your_last: Play? = none,
   // The wording has its own generator, so that adding a taunt doesn't change how a seed plays.
@@ -73,13 +73,21 @@ fn Race.play_turn(edit self, edit input: io.Reader) {
   @turn += 1
 }
 
-// Plays until someone reaches the top, and returns her.
-pub fn Race.play(edit self, edit input: io.Reader) -> Beetle {
-  claim if succeeds { @hill.ledge(result) == hill.summit }
+fn print_finish(now: Hill, winner: Beetle) {
+  Console.print("")
+  print_lines(story.hill_lines(now))
+  Console.print("")
+  print_lines(voices.ending(winner))
+}
+
+pub fn Race.play(edit self, edit input: io.Reader) {
+  // The race stops as soon as a beetle is at the top, and she is named as the winner.
   claim before Race.play_turn(race, _) { race.hill.winner() is none }
+  claim before print_finish(now, winner) { now.ledge(winner) == hill.summit }
+  claim if succeeds { print_finish(now: @hill) called }
 
   loop {
-    if @hill.winner() is some(winner) { return winner }
+    if @hill.winner() is some(winner) { return print_finish(@hill, winner) }
     @play_turn(edit input)
   }
 }

@@ -1,8 +1,8 @@
 // What the rivals are heard to say and seen to do. Only the wording is left to chance: each tell
 // always has the same key words, and no fidget has them.
 import random { Rng }
-import ./hill { Dung, Hill }
-import ./rivals { Gesture, Rival }
+import ./hill { Beetle, Dung, Hill }
+import ./rivals { Gesture, Rival, big_bid }
 
 const bruno_taunts: List<Text> = [
   "Mind the horn.",
@@ -81,4 +81,27 @@ pub fn gesture_line(rival: Rival, gesture: Gesture, edit rng: Rng) -> Text {
   }
 
   "  {rival.beetle.title} {action}."
+}
+
+// A rival who beats you gives away her habit, so that a loss teaches something.
+pub fn ending(winner: Beetle) -> List<Text> {
+  match winner {
+    :you => [
+      "YOU WIN! You stand on your ball, on top of the world, smelling magnificent.",
+      "  Bruno demands a recount. Dot dances anyway. Vesper adds you to her list.",
+    ]
+    :bruno => [
+      "BRUNO WINS. \"Smaller hill than I'm used to.\"",
+      "  A fly whispers: horn down, he's one over the loudest boast he believes.",
+      "  Horn up, he's one under his own.",
+    ]
+    :dot => [
+      "DOT WINS. \"Ooh, the acoustics up here!\"",
+      "  A fly whispers: she can't bid {big_bid} or more without a dance.",
+    ]
+    :vesper => [
+      "VESPER WINS. \"I never doubted me.\"",
+      "  A fly whispers: her word is good until she's passed. Then believe half.",
+    ]
+  }
 }

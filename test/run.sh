@@ -5,7 +5,7 @@ set -eu
 for seed in 1 2 3 18446744073709551615; do
   yes all | "$PROGRAM" --seed "$seed" > out
   grep -q 'to the top' out
-  tail -n 1 out | grep -q "That was --seed $seed"
+  tail -n 1 out | grep -q "use --seed $seed"
 done
 
 # A line of 10 MB is only one more answer that isn't a number.
