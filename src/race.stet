@@ -16,11 +16,13 @@ pub type Race {
   // The wording has its own generator, so that adding a taunt doesn't change how a seed plays.
   decisions: Rng,
   wording: Rng,
+  first_cue: u16,  // where the rivals start in their lists of taunts
   support: ColorSupport,
 }
 
 pub fn Race.new(seed: u64, support: ColorSupport) -> Race {
-  Race { decisions: random.stream(seed, 0), wording: random.stream(seed, 1), support }
+  decisions = random.stream(seed, 0)
+  Race { decisions, wording: random.stream(seed, 1), first_cue: u16.wrap(seed), support }
 }
 
 fn print_lines(lines: [Text]) {
@@ -53,7 +55,7 @@ fn Race.play_turn(edit self, edit input: io.Reader) {
 
   boasts = rivals.boast(before, edit @decisions)
   for rival in Rival.all {
-    Console.print(voices.boast_line(before, rival, boasts.by(rival), edit @wording))
+    Console.print(voices.boast_line(before, rival, boasts.by(rival), @first_cue + @turn))
   }
 
   boast = ask_boast(edit input, before)

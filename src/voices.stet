@@ -11,6 +11,9 @@ const bruno_taunts: List<Text> = [
   "I was rolling elephant before you hatched.",
   "This hill is flat, to me.",
   "I can pull a thousand of me. I've counted.",
+  "And that's just the crust.",
+  "Gravity works for me.",
+  "I had a rhino for a landlord. He moved out.",
 ]
 
 const dot_taunts: List<Text> = [
@@ -20,6 +23,8 @@ const dot_taunts: List<Text> = [
   "Or was it some other number? La la la.",
   "Do try to keep up!",
   "Last one up is a housefly!",
+  "Is it a race? I thought it was a parade.",
+  "Everything looks better backwards and upside down.",
 ]
 
 const vesper_taunts: List<Text> = [
@@ -28,6 +33,8 @@ const vesper_taunts: List<Text> = [
   "Kindly stay downwind.",
   "It is a vintage ball. Wildebeest, north slope.",
   "I rolled the sun up this morning. You're welcome.",
+  "My word is my bond. My ball is my pension.",
+  "You have my likeness on a brooch, I expect.",
 ]
 
 const vesper_grudges: List<Text> = [
@@ -35,11 +42,12 @@ const vesper_grudges: List<Text> = [
   "I am not upset about being passed.",
   "Pass me, would you? I keep a list.",
   "Nobody passes a scarab twice.",
+  "This too shall pass. I did not mean you.",
 ]
 
 const dances: List<Text> = [
   "dances on her ball, humming",
-  "climbs up and dances on her ball",
+  "hops up and dances on her ball",
   "dances on her ball, twice around",
 ]
 
@@ -62,14 +70,15 @@ const fidgets: List<Text> = [
 
 fn pick(lines: [Text], edit rng: Rng) -> Text { rng.choice(lines) else panic("no list is empty") }
 
-pub fn boast_line(now: Hill, rival: Rival, boast: Dung, edit rng: Rng) -> Text {
-  taunt = match rival {
-    :bruno => pick(bruno_taunts, edit rng)
-    :dot => pick(dot_taunts, edit rng)
-    :vesper if now.was_passed(:vesper) => pick(vesper_grudges, edit rng)
-    :vesper => pick(vesper_taunts, edit rng)
+// Each turn should take the next cue, so that a rival goes through her taunts before repeating one.
+pub fn boast_line(now: Hill, rival: Rival, boast: Dung, cue: Int) -> Text {
+  taunts = match rival {
+    :bruno => bruno_taunts
+    :dot => dot_taunts
+    :vesper => if now.was_passed(:vesper) { vesper_grudges } else { vesper_taunts }
   }
 
+  taunt = taunts[cue.floor_mod(taunts.size)]
   "  {rival.beetle.title.pad_end(6)} boasts {"{boast}.".pad_end(3)} \"{taunt}\""
 }
 
