@@ -112,8 +112,8 @@ spec fn one_if(condition: Bool) -> Int {
 
 // Plays out a turn in the spec's order: the climb, the payment, the slips and then the heap.
 pub fn Hill.settle(self, plays: Plays) -> Outcome {
-  require @winner() is none
-  require Beetle.all.all(beetle => plays.by(beetle).bid <= @ball(beetle))
+  proved require @winner() is none
+  proved require every beetle: Beetle { plays.by(beetle).bid <= @ball(beetle) }
 
   // The highest bidder climbs one ledge, those who are caught slip one, and nobody else moves.
   claim every beetle: Beetle { plays.by(beetle).bid <= plays.by(result.climber).bid }

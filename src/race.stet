@@ -11,7 +11,7 @@ import ./voices
 
 pub type Race {
   hill: Hill = Hill.new(),
-  turn: Int = 1,
+  turn: Size = 1,
   your_last: Play? = none,
   // The wording has its own generator, so that adding a taunt doesn't change how a seed plays.
   decisions: Rng,
