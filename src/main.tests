@@ -107,3 +107,46 @@ fn dung_in(shown: Str) -> Int {
     rest.cut(' ').0.to_int() else panic("a number follows each mark")
   })
 }
+
+// The boast and the bid in a beetle's rows of one turn's poster.
+fn poster_row(turn: Str, name: Str) -> (Int, Int) {
+  lines = turn.lines()
+  at = lines.find_where(line => line.starts_with("  {name.pad_end(7)}boast "))
+    else panic("every beetle has a row")
+  boast = lines[at].words().list()[2].to_int() else panic("a boast is a number")
+  bid = lines[at + 1].words().list()[1].to_int() else panic("a bid is a number")
+  (boast, bid)
+}
+
+test "the tells that are printed agree with the posters, all through a race" (
+  seed: u16,
+  answer: Small,
+) with scenarios {
+  with_game(() => {
+    var vesper_was_passed = false
+    for turn in printed(seed, "{answer}\nall\n0\n".repeat(300)).split_text("\nTurn ").list()[1..] {
+      expect turn.contains("dances on her ball") == (poster_row(turn, "Dot").1 >= 5)
+
+      (vesper_boast, vesper_bid) = poster_row(turn, "Vesper")
+      expect (vesper_bid < vesper_boast) == vesper_was_passed
+
+      (bruno_boast, bruno_bid) = poster_row(turn, "Bruno")
+      if turn.contains("lowers his horn") {
+        expect bruno_bid > poster_row(turn, "Dot").0
+      } else {
+        expect bruno_bid == max(bruno_boast - 1, 0)
+      }
+
+      vesper_was_passed =
+        turn.lines().any(line => line.starts_with("Just passed:") and line.contains("Vesper"))
+    }
+  })
+}
+
+test "the rivals remember that you broke your word" with scenarios {
+  with_game(() => {
+    turns = printed(4, "12\n0\n12\n0\n").split_text("\nTurn ").list()
+    expect not turns[1].contains("lowers his horn")
+    expect turns[2].contains("lowers his horn")
+  })
+}
