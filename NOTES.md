@@ -13,3 +13,21 @@
 5. Rivals never peek at my bid.
 6. A rival's tell never misleads me.
 7. The first beetle to the top wins, in about five minutes.
+
+## Other rules that a player would notice
+- A turn is settled in this order: the climb, the payment, the slips, the heap. So the payment can stick to a beetle on the ledge that the climber has just left.
+- If several beetles share the nearest ledge below, the payment sticks to the smallest ball, and then to whoever boasted first.
+- Beetles boast in the order Bruno, Dot, Vesper, you.
+- A boast can't exceed the ball, except that a beetle with nothing may boast 1. A bid may exceed its boast, and that's never punished.
+- Someone climbs every turn, even if all the bids are 0.
+- A climber who is caught still pays, and slips back, even from the top. Nobody slips below the bottom.
+- A beetle is passed when one who was level with her, or below her, ends the turn above her. That includes being passed by slipping.
+- An answer that can't be used is asked for again. The end of the input is the same as `quit`, and both exit with 0.
+
+### The rivals' habits
+- **Dot** dances on her ball exactly when she bids 5 or more. Her boast means nothing.
+- **Vesper** bids exactly her boast, except on the turn after she's passed, when she bids half of it, rounded down.
+- **Bruno** lowers his horn when he bids one more than the loudest of the others' boasts, as he believes them. Otherwise he bids one less than his own boast, or 0 if he boasted 0.
+- If your last bid differed from your last boast, Dot and Bruno ignore your new boast, and expect that bid again. They never believe a boast beyond its ball.
+- Rivals spend more when they're one ledge from the top, or can outspend everyone who is.
+- All other fidgets mean nothing.
