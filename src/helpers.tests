@@ -1,9 +1,10 @@
 // Arrays list the beetles in the order you, Dot, Vesper, Bruno.
-import arrays
 import ./hill { Dung, Hill, Play, Plays }
 
 pub fn plays(boasts: [Dung; 4], bids: [Dung; 4]) -> Plays {
-  Plays { all: arrays.map([0, 1, 2, 3], seat => Play { boast: boasts[seat], bid: bids[seat] }) }
+  var all = [Play { boast: 0, bid: 0 }; 4]
+  for seat in 0..4 { all[seat] = Play { boast: boasts[seat], bid: bids[seat] } }
+  Plays { all }
 }
 
 pub fn honest(bids: [Dung; 4]) -> Plays { plays(bids, bids) }
