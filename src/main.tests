@@ -150,3 +150,61 @@ test "the rivals remember that you broke your word" with scenarios {
     expect turns[2].contains("lowers his horn")
   })
 }
+
+// The rivals' boasts on the last turn that's printed, in their speaking order.
+fn last_boasts(output: Str) -> List<Text> {
+  boasts = output.lines().filter(line => line.contains(" boasts "))
+  boasts.last_items(3).map(line => line.words().list()[..3].join(" "))
+}
+
+test "a rich Vesper keeps trying when a poor beetle nears the top" with scenarios {
+  with_game(() => {
+    // You have nothing, and she has 15.
+    expect last_boasts(printed(2963, "3\n".repeat(8)))
+      == ["Bruno boasts 4.", "Dot boasts 2.", "Vesper boasts 4."]
+
+    // Bruno has 1, and she has 17.
+    expect last_boasts(printed(747, "0\n".repeat(8)))
+      == ["Bruno boasts 1.", "Dot boasts 4.", "Vesper boasts 5."]
+
+    // Bruno has 2, and she has 18.
+    expect last_boasts(printed(2418, "0\n".repeat(10)))
+      == ["Bruno boasts 2.", "Dot boasts 4.", "Vesper boasts 5."]
+  })
+}
+
+test "Vesper tops the leader's ball by one, but not if hers only equals it" with scenarios {
+  with_game(() => {
+    // Bruno has 4, and she has 15.
+    expect last_boasts(printed(1964, "0\n".repeat(10)))
+      == ["Bruno boasts 3.", "Dot boasts 4.", "Vesper boasts 5."]
+
+    // You both have 11.
+    expect last_boasts(printed(2711, "3\n".repeat(16)))
+      == ["Bruno boasts 3.", "Dot boasts 2.", "Vesper boasts 4."]
+  })
+}
+
+// Gives the same boast and bid each turn, or the most that's allowed if that's less.
+fn is_won_within(turns: Int, seed: Int, boast: Int, bid: Int) -> Bool {
+  game = start_command("--seed {seed}")
+  var seen = 0
+  for _ in 0..turns {
+    for amount in [boast, bid] {
+      expect becomes_true(1s, () => game.stdout().size > seen)
+      output = game.stdout()
+      if output.contains(" WIN") { return true }
+
+      seen = output.size
+      (_, some(range)) = output.cut_last('-') else panic("a question ends with its range")
+      limit = range.trim_suffix(")\n").to_int() else panic("a range ends with a number")
+      game.type_text("{min(amount, limit)}\n")
+    }
+  }
+
+  false
+}
+
+test "a rich rival gets past an empty-handed leader, and the race ends" with scenarios {
+  with_game(() => { expect is_won_within(100, seed: 733, boast: 3, bid: 2) })
+}
