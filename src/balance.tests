@@ -5,9 +5,10 @@ import ./hill { Beetle, Dung, Hill, Play, summit }
 import ./rivals { Boasts, Sealed, big_bid }
 
 type Style =
-  | wild                            // boasts and bids at random
-  | steady(boast: Dung, bid: Dung)  // does the same every turn, and ignores the tells
-  | reader                          // knows the tells
+  | wild                              // boasts and bids at random
+  | steady(boast: Dung, bid: Dung)    // does the same every turn, and ignores the tells
+  | stubborn(boast: Dung, bid: Dung)  // the same, even with an empty ball or one ledge to go
+  | reader                            // knows the tells
 
 type Finish { winner: Beetle, turns: Int }
 
@@ -51,6 +52,7 @@ fn race(style: Style, seed: Int) -> Finish {
     boast = match style {
       :wild => dice.between(0, ball)
       :steady(amount, _) => min(amount, ball)
+      :stubborn(amount, _) => min(amount, now.boast_limit(:you))
       :reader => min(1, ball)
     }
 
@@ -58,6 +60,7 @@ fn race(style: Style, seed: Int) -> Finish {
     bid = match style {
       :wild => dice.between(0, ball)
       :steady(_, amount) => if now.ledge(:you) == summit - 1 { ball } else { min(amount, ball) }
+      :stubborn(_, amount) => min(amount, ball)
       :reader => bid_from_tells(now, boasts, boast, bids, your_last)
     }
 
@@ -92,4 +95,9 @@ test "a player who has learned the tells wins most races" {
 test "a player who ignores the tells loses most races" {
   expect percent_won(finishes(:wild), :you) < 10
   expect percent_won(finishes(:steady(each(0, 3, 6), each(0..=6))), :you) < 50
+}
+
+test "repeating one boast and one bid doesn't stall a race" {
+  results = finishes(:stubborn(each(0, 3, 48), each(0, 1, 2, 3, 7, 16, 48)))
+  expect results.count(finish => finish.turns > 100) == 0
 }

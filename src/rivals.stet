@@ -50,6 +50,20 @@ fn is_one_from_the_top(hill: Hill, beetle: Beetle) -> Bool { hill.ledge(beetle) 
 fn budget(hill: Hill, rival: Beetle, edit rng: Rng) -> Dung {
   claim result <= hill.ball(rival)
 
+  // She stakes everything to finish. If she can outspend all who are about to, she's ready to, and
+  // to spend the most that she would on an ordinary turn. Any other turn is an ordinary one.
+  spec own = hill.ball(rival)
+  spec leaders = Beetle.all.filter(beetle => hill.ledge(beetle) == summit - 1)
+  claim if leaders.has(rival) {
+    result == own
+  } else if not leaders.is_empty() and leaders.all(leader => hill.ball(leader) < own) {
+    leaders.all(leader => result > hill.ball(leader))
+      and result >= min(own, own / 8 + 3)
+      and (result <= own / 8 + 3 or leaders.any(leader => result == hill.ball(leader) + 1))
+  } else {
+    min(own, own / 8 + 1) <= result <= own / 8 + 3
+  }
+
   ball = hill.ball(rival)
   if is_one_from_the_top(hill, rival) { return ball }
 
@@ -59,6 +73,17 @@ fn budget(hill: Hill, rival: Beetle, edit rng: Rng) -> Dung {
   }
 
   min(ball, ball / 8 + rng.between(1, 3))
+}
+
+// With the same ball and the same luck, a rival is ready to spend at least as much on any hill as
+// she is when nobody is near the top. This is only here to be proved.
+pub fn rivals_never_ease_off(hill: Hill, calm: Hill, rival: Rival, luck: Rng) -> Bool {
+  require Beetle.all.all(beetle => calm.ledge(beetle) < summit - 1)
+  require hill.ball(rival.beetle) == calm.ball(rival.beetle)
+  claim result
+
+  var rng = copy luck, same_rng = copy luck
+  budget(hill, rival.beetle, edit rng) >= budget(calm, rival.beetle, edit same_rng)
 }
 
 pub fn boast(hill: Hill, edit rng: Rng) -> Boasts {
