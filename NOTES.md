@@ -13,6 +13,8 @@
 5. Rivals never peek at my bid.
 6. A rival's tell never misleads me.
 7. The first beetle to the top wins, in about five minutes.
+8. A beetle nearing the top never makes a rival ready to spend less than on an ordinary turn.
+9. Repeating one boast and one bid doesn't stall the race for hundreds of turns.
 
 ## Other rules that a player would notice
 - A turn is settled in this order: the climb, the payment, the slips, the heap. So the payment can stick to a beetle on the ledge that the climber has just left.
@@ -29,5 +31,7 @@
 - **Vesper** bids exactly her boast, except on the turn after she's passed, when she bids half of it, rounded down.
 - **Bruno** lowers his horn when he bids one more than the loudest of the others' boasts, as he believes them. Otherwise he bids one less than his own boast, or 0 if he boasted 0.
 - If your last bid differed from your last boast, Dot and Bruno ignore your new boast, and expect that bid again. They never believe a boast beyond its ball.
-- Rivals spend more when they're one ledge from the top, or can outspend everyone who is.
+- On an ordinary turn, a rival is ready to spend an eighth of her ball, rounded down, plus 1 to 3 by chance. It's never more than her ball.
+- One ledge from the top, she's ready to spend her whole ball.
+- If she's lower, and her ball is larger than that of everyone who is one ledge from the top, she's ready to spend one more than the largest of those balls, or the most that she would on an ordinary turn if that's more. There's no chance in it. If her ball only equals the largest, it's an ordinary turn.
 - All other fidgets mean nothing.

@@ -7,6 +7,10 @@ import ./hill { Beetle, Dung, Hill, Play, Plays, summit }
 
 pub const big_bid = 5
 
+// On an ordinary turn, a rival is ready to spend an eighth of her ball, and from 1 to this much
+// more.
+const most_extra = 3
+
 // The rivals, in their speaking order.
 pub table Rival | beetle: Beetle {
   bruno         | :bruno
@@ -69,10 +73,10 @@ fn budget(hill: Hill, rival: Beetle, edit rng: Rng) -> Dung {
 
   threats = Beetle.all.filter(beetle => is_one_from_the_top(hill, beetle))
   if threats.map(beetle => hill.ball(beetle)).max() is some(richest) and richest < ball {
-    return richest + 1
+    return min(ball, max(richest + 1, ball / 8 + most_extra))
   }
 
-  min(ball, ball / 8 + rng.between(1, 3))
+  min(ball, ball / 8 + rng.between(1, most_extra))
 }
 
 // With the same ball and the same luck, a rival is ready to spend at least as much on any hill as

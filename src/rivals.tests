@@ -44,3 +44,24 @@ test "a richer rival outbids all that a beetle near the top could pay" {
   nearly = hill_after([[1, 0, 0, 0], [1, 0, 0, 0], [1, 0, 0, 0], [1, 0, 0, 0]])
   expect boast(nearly, edit rng).vesper == 9
 }
+
+test "all three rivals keep trying when the beetle near the top has nothing" {
+  var rng = random.new(each(0..20))
+  nearly = hill_after([[3, 0, 0, 0], [3, 0, 0, 0], [3, 0, 0, 0], [3, 0, 0, 0]])
+  expect Beetle.all.map(beetle => nearly.ball(beetle)) == [0, 15, 15, 18]
+  expect boast(nearly, edit rng).vesper == 4
+
+  bids = seal(nearly, Boasts { ..quiet, vesper: 4 }, 0, none, edit rng)
+  expect bids.gesture(:dot) == :dance and 5 <= bids.reveal(0).by(:dot).bid <= 6
+  expect bids.gesture(:bruno) == :lowered_horn and bids.reveal(0).by(:bruno).bid == 5
+}
+
+test "after being passed, Vesper pads what she's ready to spend on a poor leader, and bids half" {
+  var rng = random.new(each(0..20))
+  passed = hill_after([[3, 0, 0, 0], [3, 0, 0, 0], [3, 0, 0, 0], [3, 0, 0, 0], [0, 0, 0, 0]])
+  expect passed.ball(:you) == 0 and passed.ball(:vesper) == 15
+
+  boasts = boast(passed, edit rng)
+  expect 5 <= boasts.vesper <= 7
+  expect seal(passed, boasts, 0, none, edit rng).reveal(0).by(:vesper).bid == boasts.vesper / 2
+}
