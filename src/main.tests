@@ -208,3 +208,10 @@ fn is_won_within(turns: Int, seed: Int, boast: Int, bid: Int) -> Bool {
 test "a rich rival gets past an empty-handed leader, and the race ends" with scenarios {
   with_game(() => { expect is_won_within(100, seed: 733, boast: 3, bid: 2) })
 }
+
+test "a race ends even if you and Bruno keep blocking Vesper at the last ledge" with scenarios {
+  with_game(() => {
+    expect is_won_within(100, seed: 17185, boast: 1, bid: 48)
+    expect is_won_within(100, seed: 1896, boast: 3, bid: 16)
+  })
+}
