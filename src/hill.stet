@@ -18,6 +18,11 @@ pub const total_dung = 4 * starting_ball
 pub type Ledge = Int where 0 <= it <= summit
 pub type Dung = Int where 0 <= it <= total_dung
 
+// A standoff is a run of turns that each leave a beetle one ledge from the top. It's counted until
+// it's long, which hardly happens in a race that would end by itself.
+const long_standoff = 50
+type Standoff = Int where 0 <= it <= long_standoff
+
 // What one beetle said that she'd spend, and what she really committed.
 pub data Play { boast: Dung, bid: Dung }
 
@@ -46,6 +51,7 @@ pub type Hill {
   balls: [Dung; 4] = [starting_ball; 4],
   pub readonly heap: Dung = 0,          // what has rolled past everyone
   earlier_ledges: [Ledge; 4] = [0; 4],  // where the beetles stood before the last turn
+  standoff: Standoff = 0,
 }
   // The total amount of dung never changes.
   claim @balls.sum() + @heap == total_dung
@@ -73,6 +79,8 @@ pub fn Hill.was_passed(self, beetle: Beetle) -> Bool {
     @earlier_ledges[Int(other)] <= @earlier_ledges[Int(beetle)] and @ledge(other) > @ledge(beetle)
   })
 }
+
+pub fn Hill.is_long_standoff(self) -> Bool { @standoff == long_standoff }
 
 pub fn Hill.winner(self) -> Beetle? {
   claim if result is some(beetle) { @ledge(beetle) == summit }
@@ -194,5 +202,7 @@ pub fn Hill.settle(self, plays: Plays) -> Outcome {
     heap -= @heap
   }
 
-  Outcome { hill: Hill { ledges, balls, heap, earlier_ledges: @ledges }, climber, fed, straggler }
+  standoff = if ledges.has(summit - 1) { min(@standoff + 1, long_standoff) } else { 0 }
+  hill = Hill { ledges, balls, heap, earlier_ledges: @ledges, standoff }
+  Outcome { hill, climber, fed, straggler }
 }

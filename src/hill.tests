@@ -97,3 +97,12 @@ test "a beetle is passed when one climbs from her ledge, or she slips below one"
   expect hill.settle(honest([0, 0, 5, 0])).hill.passed().is_empty()
   expect hill.settle(plays([4, 1, 0, 5], [1, 1, 0, 5])).hill.passed() == [:you]
 }
+
+test "a standoff is long from its 50th turn, and is over once nobody is one from the top" {
+  hill = Hill { ledges: [4, 1, 0, 0], standoff: 48 }
+  once = hill.settle(honest([0, 1, 0, 0])).hill
+  twice = once.settle(honest([0, 1, 0, 0])).hill
+  expect not once.is_long_standoff() and twice.is_long_standoff()
+  expect twice.settle(honest([0, 1, 0, 0])).hill.is_long_standoff()
+  expect twice.settle(plays([1, 0, 1, 0], [0, 0, 1, 0])).hill.standoff == 0
+}

@@ -213,5 +213,7 @@ test "a race ends even if you and Bruno keep blocking Vesper at the last ledge" 
   with_game(() => {
     expect is_won_within(100, seed: 17185, boast: 1, bid: 48)
     expect is_won_within(100, seed: 1896, boast: 3, bid: 16)
+    expect is_won_within(100, seed: 425352, boast: 2, bid: 48)
+    expect is_won_within(100, seed: 388766, boast: 1, bid: 9)
   })
 }

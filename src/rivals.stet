@@ -99,7 +99,10 @@ pub fn boast(hill: Hill, edit rng: Rng) -> Boasts {
   }
 
   dot = min(hill.ball(:dot), rng.between(1, 4))
-  bruno = min(hill.ball(:bruno), rng.between(2, 4))
+
+  // Bruno's habits are so regular that a player who repeats herself can catch him again and again,
+  // and the race goes round in a circle. After a long standoff he boasts 0, which can't be caught.
+  bruno = if hill.is_long_standoff() { 0 } else { min(hill.ball(:bruno), rng.between(2, 4)) }
   Boasts { dot, vesper, bruno }
 }
 

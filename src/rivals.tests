@@ -65,3 +65,8 @@ test "after being passed, Vesper pads what she's ready to spend on a poor leader
   expect 5 <= boasts.vesper <= 7
   expect seal(passed, boasts, 0, none, edit rng).reveal(0).by(:vesper).bid == boasts.vesper / 2
 }
+
+test "Bruno only boasts 0 with an empty ball, or after a long standoff" (hill: Hill, seed: u16) {
+  var rng = random.new(seed)
+  expect (boast(hill, edit rng).bruno == 0) == (hill.ball(:bruno) == 0 or hill.is_long_standoff())
+}
