@@ -118,6 +118,31 @@ spec fn one_if(condition: Bool) -> Int {
   if condition { 1 } else { 0 }
 }
 
+// The tie-breaks as the rules give them. These don't use `speaking_order`, so that they check it.
+spec fn boasts_before(one: Beetle, other: Beetle) -> Bool {
+  match one {
+    :bruno => other != :bruno
+    :dot => other is :vesper | :you
+    :vesper => other == :you
+    :you => false
+  }
+}
+
+spec fn wins_tied_bid(hill: Hill, plays: Plays, one: Beetle, other: Beetle) -> Bool {
+  hers = plays.by(one)
+  theirs = plays.by(other)
+  kept = hers.bid >= hers.boast
+  if kept != (theirs.bid >= theirs.boast) { return kept }
+  if kept and hers.boast != theirs.boast { return hers.boast > theirs.boast }
+  if hill.ledge(one) != hill.ledge(other) { return hill.ledge(one) < hill.ledge(other) }
+  boasts_before(one, other)
+}
+
+spec fn is_fed_first(hill: Hill, one: Beetle, other: Beetle) -> Bool {
+  if hill.ball(one) != hill.ball(other) { return hill.ball(one) < hill.ball(other) }
+  boasts_before(one, other)
+}
+
 // Plays out a turn in the spec's order: the climb, the payment, the slips and then the heap.
 pub fn Hill.settle(self, plays: Plays) -> Outcome {
   proved require @winner() is none
@@ -128,6 +153,14 @@ pub fn Hill.settle(self, plays: Plays) -> Outcome {
   claim every beetle: Beetle {
     result.hill.ledge(beetle)
       == max(0, @ledge(beetle) + one_if(beetle == result.climber) - one_if(plays.is_caught(beetle)))
+  }
+
+  // Equal bids go to the loudest boast that was kept, then the lower beetle, then the first to
+  // boast.
+  claim every beetle: Beetle {
+    if beetle != result.climber and plays.by(beetle).bid == plays.by(result.climber).bid {
+      wins_tied_bid(self, plays, result.climber, beetle)
+    }
   }
 
   // The climber pays her bid, and a ball grows only by that payment or by the heap.
@@ -149,6 +182,13 @@ pub fn Hill.settle(self, plays: Plays) -> Outcome {
     }
   }
 
+  // On a shared ledge, it sticks to the smallest ball, and then to the first to boast.
+  claim every beetle: Beetle {
+    if result.fed is some(fed) and beetle != fed and beetle != result.climber {
+      @ledge(beetle) != @ledge(fed) or is_fed_first(self, fed, beetle)
+    }
+  }
+
   // The heap goes to whoever ends the turn alone in last place, unless she's the climber.
   claim every beetle: Beetle {
     (result.straggler == beetle)
@@ -164,8 +204,8 @@ pub fn Hill.settle(self, plays: Plays) -> Outcome {
     }
   }
 
-  // The harms: keeping your word never costs a ledge, being outbid never costs dung, and nobody
-  // reaches the top without winning the bid.
+  // The harms: keeping your word never costs a ledge, being outbid never costs dung, nobody reaches
+  // the top without winning the bid, and a liar never wins a tie with a beetle who kept her word.
   claim every beetle: Beetle {
     if plays.by(beetle).bid >= plays.by(beetle).boast {
       result.hill.ledge(beetle) >= @ledge(beetle)
@@ -178,6 +218,12 @@ pub fn Hill.settle(self, plays: Plays) -> Outcome {
 
   claim every beetle: Beetle {
     if result.hill.ledge(beetle) == summit { beetle == result.climber }
+  }
+
+  claim every beetle: Beetle {
+    if plays.by(beetle).boast <= paid and plays.by(beetle).bid == paid {
+      plays.by(result.climber).boast <= paid
+    }
   }
 
   var ledges = @ledges, balls = @balls, heap = @heap
