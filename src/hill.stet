@@ -64,7 +64,15 @@ pub data Outcome {
   straggler: Beetle?,  // who picked up the heap that was waiting
 }
 
-pub fn Hill.new() -> Hill { Hill {} }
+pub fn Hill.new() -> Hill {
+  claim every beetle: Beetle {
+    result.ledge(beetle) == 0 and result.ball(beetle) == 12 and not result.was_passed(beetle)
+  }
+
+  claim result.standoff == 0
+
+  Hill {}
+}
 
 pub fn Hill.ledge(self, beetle: Beetle) -> Ledge { @ledges[Int(beetle)] }
 
@@ -80,7 +88,11 @@ pub fn Hill.was_passed(self, beetle: Beetle) -> Bool {
   })
 }
 
-pub fn Hill.is_long_standoff(self) -> Bool { @standoff == long_standoff }
+pub fn Hill.is_long_standoff(self) -> Bool {
+  claim result == (@standoff >= 50)
+
+  @standoff == long_standoff
+}
 
 pub fn Hill.winner(self) -> Beetle? {
   claim if result is some(beetle) { @ledge(beetle) == summit }
@@ -203,6 +215,10 @@ pub fn Hill.settle(self, plays: Plays) -> Outcome {
       @ledge(other) <= @ledge(beetle) and result.hill.ledge(other) > result.hill.ledge(beetle)
     }
   }
+
+  // A turn that leaves anyone one ledge from the top adds to the standoff, and any other ends it.
+  spec is_standoff = any beetle: Beetle { result.hill.ledge(beetle) == summit - 1 }
+  claim result.hill.standoff == if is_standoff { min(@standoff + 1, 50) } else { 0 }
 
   // The harms: keeping your word never costs a ledge, being outbid never costs dung, nobody reaches
   // the top without winning the bid, and a liar never wins a tie with a beetle who kept her word.

@@ -93,6 +93,9 @@ pub fn rivals_never_ease_off(hill: Hill, calm: Hill, rival: Rival, luck: Rng) ->
 pub fn boast(hill: Hill, edit rng: Rng) -> Boasts {
   claim result.are_possible(hill)
 
+  // Bruno boasts 0 all through a long standoff, and otherwise only with an empty ball.
+  claim (result.bruno == 0) == (hill.is_long_standoff() or hill.ball(:bruno) == 0)
+
   var vesper = budget(hill, :vesper, edit rng)
   if hill.was_passed(:vesper) {
     vesper = min(hill.boast_limit(:vesper), vesper + rng.between(1, 3))
@@ -174,6 +177,11 @@ pub fn seal(hill: Hill, boasts: Boasts, your_boast: Dung, your_last: Play?, edit
     } else {
       max(boasts.bruno - 1, 0)
     }
+
+  // Whatever you bid, nobody can catch Bruno if he has boasted 0.
+  claim every bid: Dung {
+    if boasts.bruno == 0 { not result.reveal(bid).is_caught(:bruno) }
+  }
 
   you_or_vesper =
     max(expected_of_you(hill, your_boast, your_last), min(boasts.vesper, hill.ball(:vesper)))
