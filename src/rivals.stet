@@ -93,6 +93,19 @@ pub fn rivals_never_ease_off(hill: Hill, calm: Hill, rival: Rival, luck: Rng) ->
 pub fn boast(hill: Hill, edit rng: Rng) -> Boasts {
   claim result.are_possible(hill)
 
+  // Vesper boasts what she's ready to spend, and pads it by 1 to 3 if she has been passed.
+  spec most = max(hill.ball(:vesper), 1)
+  claim last budget(hill, :vesper, _) returned worth
+    and if hill.was_passed(:vesper) {
+      min(most, worth + 1) <= result.vesper <= min(most, worth + 3)
+    } else {
+      result.vesper == worth
+    }
+
+  // The other two boast small amounts, whatever they're ready to spend.
+  claim min(hill.ball(:dot), 1) <= result.dot <= 4
+  claim hill.is_long_standoff() or min(hill.ball(:bruno), 2) <= result.bruno <= 4
+
   // Bruno boasts 0 all through a long standoff, and otherwise only with an empty ball.
   claim (result.bruno == 0) == (hill.is_long_standoff() or hill.ball(:bruno) == 0)
 
@@ -171,11 +184,30 @@ pub fn seal(hill: Hill, boasts: Boasts, your_boast: Dung, your_last: Play?, edit
   // Bruno's horn means one more than the most that he expects from anyone else.
   spec broke_word = your_last is some(last) and last.bid != last.boast
   spec yours = if broke_word { your_last?.bid else 0 } else { your_boast }
+  spec heard = max(min(yours, hill.ball(:you)), min(boasts.vesper, hill.ball(:vesper)))
   claim plays.by(:bruno).bid
     == if result.gesture(:bruno) == :lowered_horn {
-      1 + max(min(yours, hill.ball(:you)), max(boasts.dot, min(boasts.vesper, hill.ball(:vesper))))
+      1 + max(heard, boasts.dot)
     } else {
       max(boasts.bruno - 1, 0)
+    }
+
+  // He lowers it exactly when he has that much, and it's at most one over what he's ready to spend.
+  claim last budget(hill, :bruno, _) returned worth
+    and (result.gesture(:bruno) == :lowered_horn)
+      == (max(heard, boasts.dot) + 1 <= min(hill.ball(:bruno), worth + 1))
+
+  // Dot stakes everything to finish. Otherwise her price is a big bid that tops what she expects.
+  // On the same terms as Bruno, she bids that or one more, and no less than she's ready to spend.
+  spec dot_bid = plays.by(:dot).bid
+  spec price = max(5, max(heard, boasts.bruno) + 1)
+  claim last budget(hill, :dot, _) returned worth
+    and if hill.ledge(:dot) == summit - 1 {
+      dot_bid == hill.ball(:dot)
+    } else if price <= min(hill.ball(:dot), worth + 1) {
+      max(worth, price) <= dot_bid <= max(worth, price + 1)
+    } else {
+      dot_bid <= 3
     }
 
   // Whatever you bid, nobody can catch Bruno if he has boasted 0.
@@ -216,4 +248,21 @@ pub proof fn rivals_never_peek(
 ) {
   claim sealed_bids.reveal(one_bid).by(rival.beetle)
     == sealed_bids.reveal(another_bid).by(rival.beetle)
+}
+
+// Unless she has just been passed, Vesper lets nobody else win a turn that she begins with more
+// dung than each of those who could. This is only here to be proved.
+pub fn vesper_stops_poorer_leaders(hill: Hill, yours: Play, your_last: Play?, luck: Rng) -> Bool {
+  require hill.winner() is none and not hill.was_passed(:vesper)
+  require yours.bid <= hill.ball(:you)
+  require Beetle.all.all(beetle => {
+    beetle == :vesper or hill.ledge(beetle) < summit - 1 or hill.ball(beetle) < hill.ball(:vesper)
+  })
+
+  claim result
+
+  var rng = copy luck
+  boasts = boast(hill, edit rng)
+  plays = seal(hill, boasts, yours.boast, your_last, edit rng).reveal(yours.bid)
+  hill.settle(plays).hill.winner() is none | some(:vesper)
 }

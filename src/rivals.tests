@@ -70,3 +70,23 @@ test "Bruno only boasts 0 with an empty ball, or after a long standoff" (hill: H
   var rng = random.new(seed)
   expect (boast(hill, edit rng).bruno == 0) == (hill.ball(:bruno) == 0 or hill.is_long_standoff())
 }
+
+// The claims give the range of each amount that's left to chance, and not that all of it is used.
+fn amounts_seen(amount: fn(edit Rng) -> Dung) -> List<Dung> {
+  var rng = random.new(1), seen = List<Dung>()
+  for _ in 0..300 { seen.push_unique(amount(edit rng)) }
+  seen.sorted()
+}
+
+test "chance gives each boast that a rival might make" {
+  expect amounts_seen((edit rng) => boast(Hill.new(), edit rng).dot) == [1, 2, 3, 4]
+  expect amounts_seen((edit rng) => boast(Hill.new(), edit rng).bruno) == [2, 3, 4]
+  expect amounts_seen((edit rng) => boast(Hill.new(), edit rng).vesper) == [2, 3, 4]
+
+  passed = hill_after([[0, 0, 0, 0]])
+  expect amounts_seen((edit rng) => boast(passed, edit rng).vesper) == [3, 4, 5, 6, 7]
+}
+
+test "chance gives each bid that Dot might make" {
+  expect amounts_seen((edit rng) => dot_moves(Hill.new(), 4, edit rng).bid) == [0, 1, 2, 3, 5, 6]
+}
