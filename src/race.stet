@@ -21,6 +21,8 @@ pub type Race {
 }
 
 pub fn Race.new(seed: u64, support: ColorSupport) -> Race {
+  claim result.hill == Hill.new() and result.your_last is none and result.turn == 1
+
   decisions = random.stream(seed, 0)
   Race { decisions, wording: random.stream(seed, 1), first_cue: u16.wrap(seed), support }
 }
@@ -34,6 +36,8 @@ fn ask_boast(edit input: io.Reader, now: Hill) -> Dung {
 }
 
 fn ask_bid(edit input: io.Reader, now: Hill, boast: Dung) -> Dung {
+  claim if succeeds { result <= now.ball(:you) }
+
   question = "You boasted {boast}. What do you really bid?"
   prompt.ask_amount(edit input, question, now.ball(:you), now.ball(:you))
 }
@@ -47,6 +51,31 @@ fn Race.play_turn(edit self, edit input: io.Reader) {
   claim rivals.seal.calls.size <= 1
   claim before Hill.settle(_, plays) {
     last rivals.seal returned bids and last ask_bid returned bid and plays == bids.reveal(bid)
+  }
+
+  // It's settled on the hill that you were shown, with the boast that you gave.
+  claim before Hill.settle(now, plays) {
+    now == old @hill and last ask_boast returned boast and plays.by(:you).boast == boast
+  }
+
+  // The rivals go by that hill, this turn's boasts and your last play.
+  claim before rivals.boast(now, _) { now == old @hill }
+  claim before rivals.seal(now, boasts, boast, remembered, _) {
+    now == old @hill
+      and remembered == old @your_last
+      and last rivals.boast returned made
+      and boasts == made
+      and last ask_boast returned given
+      and boast == given
+  }
+
+  // The turn is settled once, and the race keeps the hill that it left and the play that you made.
+  claim Hill.settle.calls.size <= 1
+  claim if succeeds {
+    last Hill.settle(_, plays) returned outcome
+      and @hill == outcome.hill
+      and @your_last == plays.by(:you)
+      and @turn == old @turn + 1
   }
 
   before = @hill
@@ -88,7 +117,33 @@ pub fn Race.play(edit self, edit input: io.Reader) {
   claim before print_finish(now, winner) { now.ledge(winner) == hill.summit }
   claim if succeeds { print_finish(now: @hill) called }
 
+  // Each turn starts from the hill that the one before it left, and the rivals remember the play
+  // that you made there.
+  claim before Hill.settle(now, _) {
+    if Hill.settle never called {
+      now == old @hill
+    } else {
+      last Hill.settle returned outcome and now == outcome.hill
+    }
+  }
+
+  claim before rivals.seal(_, _, _, remembered, _) {
+    if Hill.settle never called {
+      remembered == old @your_last
+    } else {
+      last Hill.settle(_, plays) returned _ and remembered == plays.by(:you)
+    }
+  }
+
   loop {
+    invariant if Hill.settle never called {
+      @hill == old @hill and @your_last == old @your_last
+    } else {
+      last Hill.settle(_, plays) returned outcome
+        and @hill == outcome.hill
+        and @your_last == plays.by(:you)
+    }
+
     if @hill.winner() is some(winner) { return print_finish(@hill, winner) }
     @play_turn(edit input)
   }
