@@ -20,9 +20,17 @@ pub const rules = """
 
 type Answer = amount(Dung) | help | quit | unusable
 
+spec fn spells(line: [u8], ball: Dung, amount: Int) -> Bool {
+  word = line.trim().lower_ascii().utf8_lossy()
+  if word == "all" { amount == ball } else { word.to_int() == amount }
+}
+
 fn understand(line: [u8], ball: Dung, limit: Dung) -> Answer {
   require ball <= limit
   claim if result is :amount(amount) { amount <= limit }
+
+  // A line gives an amount exactly when it spells one that's allowed, and it gives that one.
+  claim every amount in 0..=limit { (result == :amount(amount)) == spells(line, ball, amount) }
 
   word = line.trim().lower_ascii().utf8_lossy()
   match word {
@@ -41,6 +49,10 @@ fn understand(line: [u8], ball: Dung, limit: Dung) -> Answer {
 pub fn ask_amount(edit input: io.Reader, question: Str, ball: Dung, limit: Dung) -> Dung {
   require ball <= limit
   claim if succeeds { result <= limit }
+  claim if succeeds {
+    last io.Reader.read_line returned some(line)
+      and understand(line, ball, limit) == :amount(result)
+  }
 
   loop {
     Console.print("{question} (0-{limit})")
@@ -50,6 +62,15 @@ pub fn ask_amount(edit input: io.Reader, question: Str, ball: Dung, limit: Dung)
       :help => Console.print(rules)
       :quit => fail Left {}
       :unusable => Console.print("Type a whole number from 0 to {limit}, or all, help or quit.")
+    }
+  }
+}
+
+test "every amount can be typed, and is refused only above the limit" {
+  for limit in 0..=48 {
+    for amount in 0..=48 {
+      expect understand("{amount}", limit, limit)
+        == if amount <= limit { :amount(amount) } else { :unusable }
     }
   }
 }

@@ -32,11 +32,20 @@ fn print_lines(lines: [Text]) {
 }
 
 fn ask_boast(edit input: io.Reader, now: Hill) -> Dung {
+  // You may boast up to your ball, or 1 if it's empty.
+  claim if succeeds {
+    last prompt.ask_amount(_, _, now.ball(:you), max(now.ball(:you), 1)) returned typed
+      and result == typed
+  }
+
   prompt.ask_amount(edit input, "What do you boast?", now.ball(:you), now.boast_limit(:you))
 }
 
 fn ask_bid(edit input: io.Reader, now: Hill, boast: Dung) -> Dung {
   claim if succeeds { result <= now.ball(:you) }
+  claim if succeeds {
+    last prompt.ask_amount(_, _, now.ball(:you), now.ball(:you)) returned typed and result == typed
+  }
 
   question = "You boasted {boast}. What do you really bid?"
   prompt.ask_amount(edit input, question, now.ball(:you), now.ball(:you))
@@ -52,6 +61,13 @@ fn Race.play_turn(edit self, edit input: io.Reader) {
   claim before Hill.settle(_, plays) {
     last rivals.seal returned bids and last ask_bid returned bid and plays == bids.reveal(bid)
   }
+
+  // Your input is only read to ask once for your boast, and once for your bid.
+  claim never uses prompt.ask_amount except [ask_boast, ask_bid]
+  claim never uses Stdin except [prompt.ask_amount]
+  claim ask_boast.calls.size <= 1 and ask_bid.calls.size <= 1
+  claim before ask_boast(_, now) { now == old @hill }
+  claim before ask_bid(_, now, _) { now == old @hill }
 
   // It's settled on the hill that you were shown, with the boast that you gave.
   claim before Hill.settle(now, plays) {
