@@ -1,5 +1,7 @@
 // These tests run the real main on a simulated machine.
+import random
 import server/scenarios { CommandResult, becomes_true, run_command, start_command }
+import ./referee
 
 fn with_game(scene: fn()) { scenarios.run(main, autostart: false, scene) }
 
@@ -215,5 +217,55 @@ test "a race ends even if you and Bruno keep blocking Vesper at the last ledge" 
     expect is_won_within(100, seed: 1896, boast: 3, bid: 16)
     expect is_won_within(100, seed: 425352, boast: 2, bid: 48)
     expect is_won_within(100, seed: 388766, boast: 1, bid: 9)
+  })
+}
+
+fn refereed(seed: Int, input: Str) -> Text {
+  output = printed(seed, input)
+  referee.check_race(input, output)
+  output
+}
+
+// Mostly small amounts, since those tie with the rivals' bids. Some are more than the ball.
+fn varied_answers(seed: Int) -> Text {
+  var rng = random.new(seed)
+  answers = ["0", "1", "1", "2", "2", "3", "3", "4", "4", "5", "6", "9", "20", "all"]
+  List.filled_by(1000, _ => answers[rng.below(answers.size)]).join("\n")
+}
+
+test "a referee agrees with all that's printed in a race" (seed: u32, answers: u16) with scenarios {
+  with_game(() => { _ = refereed(seed, varied_answers(answers)) })
+}
+
+test "the referee sees ties, heaps, slips and every winner" with scenarios {
+  with_game(() => {
+    var told = List.filled_by(100, seed => refereed(seed, varied_answers(seed))).join("")
+
+    // Varied answers seldom give a free climb, or win.
+    told.add(refereed(44, "0\n".repeat(200)))
+    told.add(refereed(5, "3\n3\n0\n".repeat(200)))
+
+    events = [
+      ", winning the tie",
+      "It costs nothing",
+      "sticks to you",
+      "rolls past everyone",
+      "(heap: ",
+      "You scoop",
+      "scoops",
+      "You skid",
+      "skids",
+      "You slip",
+      "slips",
+      " bluff",
+      "Type a whole number",
+      "YOU ·0",
+      "YOU WIN",
+      "BRUNO WINS",
+      "DOT WINS",
+      "VESPER WINS",
+    ]
+
+    expect events.filter(event => not told.contains(event)).is_empty()
   })
 }

@@ -33,6 +33,18 @@ test "a tie, and liars who are caught" {
   ]
 }
 
+// This takes two liars who are both one ledge from the top, which whole races hardly ever have.
+test "a climber who is caught at the top is told to have slipped back" {
+  both = hill_after(List.filled_by(8, turn => if turn < 4 { [1, 0, 0, 0] } else { [0, 1, 0, 0] }))
+  expect told(both, plays([5, 5, 0, 0], [2, 2, 0, 0])) == [
+    "Dot climbs to the top, winning the tie.",
+    "The payment of 2 tumbles down and sticks to you.",
+    "Caught by you! Dot slips back to ledge 4.",
+    "Caught by Dot! You slip back to ledge 3.",
+    "Just passed: you.",
+  ]
+}
+
 test "dung rolls to the bottom, and a straggler picks it up" {
   behind = hill_after([[0, 1, 0, 0], [0, 0, 1, 0], [0, 0, 0, 1]])
   expect told(behind, honest([4, 0, 0, 0]))

@@ -1,0 +1,226 @@
+// A referee, who follows a race from what was typed and checks each line that was printed. It only
+// takes the rivals' boasts and bids from the output, and works out the rest by the rules in
+// README.md and NOTES.md. It imports nothing from the game, so that it can't share a mistake.
+
+type Beetle {
+  name: Text,
+  ledge: Int = 0,
+  ball: Int = 12,
+  was_passed: Bool = false,
+  boast: Int = 0,
+  bid: Int = 0,
+}
+
+// Seats, in the order of boasting.
+const bruno = 0
+const dot = 1
+const vesper = 2
+const you = 3
+const seats: List<Int> = [bruno, dot, vesper, you]
+
+type Referee {
+  unread: List<Text>,   // the lines that were printed, with the next one last
+  answers: List<Text>,  // the lines that were typed, with the next one last
+  beetles: List<Beetle>,
+  heap: Int = 0,
+}
+
+fn Referee.next_line(edit self) -> Text { @unread.pop() else panic("the output ended too soon") }
+
+fn Referee.expect_line(edit self, line: Str) { expect @next_line() == line }
+
+fn words(line: Str) -> List<Text> { line.words().map(word => Text(word)) }
+
+fn number(word: Str) -> Int { word.to_int() else panic("a number was expected") }
+
+fn Beetle.object(self) -> Text {
+  if @name == "You" { "you" } else { @name }
+}
+
+fn Beetle.does(self, verb: Str) -> Text {
+  if @name == "You" { "You {verb}" } else { "{@name} {verb}s" }
+}
+
+fn listed(beetles: [Beetle]) -> Text {
+  match beetles.map(beetle => beetle.object())[..] {
+    [one] => one
+    [one, two] => "{one} and {two}"
+    [one, two, three] => "{one}, {two} and {three}"
+    else => panic("a list has from one to three beetles")
+  }
+}
+
+fn Referee.catchers(self, seat: Int) -> List<Beetle> {
+  liar = @beetles[seat]
+  @beetles.filter(
+    other => other.name != liar.name and liar.bid < liar.boast and other.bid == liar.bid
+  )
+}
+
+fn Referee.check_hill(edit self) {
+  for ledge in reverse 0..6 {
+    var expected = ""
+    for beetle in @beetles.filter(beetle => beetle.ledge == ledge) {
+      expected.add(" {beetle.name.replace("You", "YOU")} {beetle.ball}")
+    }
+
+    if ledge == 0 and @heap > 0 { expected.add(" (heap: {@heap})") }
+
+    shown = words(@next_line().replace("·", "").replace("•", "").replace("●", ""))
+    expect shown[0] == if ledge == 5 { "TOP" } else { "{ledge}" }
+    expect shown[2..] == words(expected)
+  }
+}
+
+fn Referee.hear_boasts(edit self) {
+  for seat in [bruno, dot, vesper] {
+    heard = words(@next_line())
+    expect heard[0] == @beetles[seat].name and heard[1] == "boasts"
+    @beetles[seat].boast = number(heard[2].trim_suffix("."))
+    expect @beetles[seat].boast <= max(@beetles[seat].ball, 1)
+  }
+}
+
+// Returns the first of your answers that's allowed.
+fn Referee.hear_answer(edit self, question: Str, limit: Int) -> Int {
+  loop {
+    @expect_line("{question} (0-{limit})")
+    answer = @answers.pop() else panic("the answers ran out before anyone won")
+    amount = if answer == "all" { @beetles[you].ball } else { number(answer) }
+    if amount <= limit { return amount }
+    @expect_line("Type a whole number from 0 to {limit}, or all, help or quit.")
+  }
+}
+
+fn Referee.watch_gestures(edit self) {
+  for seat in [bruno, dot, vesper] { expect words(@next_line())[0] == @beetles[seat].name }
+}
+
+fn Referee.read_poster(edit self) {
+  var stamps = List<Text>()
+  for seat in seats {
+    upper = words(@next_line())
+    expect upper[..3].join(" ") == "{@beetles[seat].name} boast {@beetles[seat].boast}"
+    stamps.push(upper.filter(word => word == "CAUGHT" or word == "bluff").join(" "))
+
+    lower = words(@next_line())
+    expect lower[0] == "bid"
+    if seat != you { @beetles[seat].bid = number(lower[1]) }
+    expect number(lower[1]) == @beetles[seat].bid <= @beetles[seat].ball
+  }
+
+  for seat, beetle in @beetles {
+    bluff = if beetle.bid < beetle.boast { "bluff" } else { "" }
+    expect stamps[seat] == if @catchers(seat).is_empty() { bluff } else { "CAUGHT" }
+  }
+}
+
+// Keeps those of the seats that have the highest score.
+fn Referee.best(self, among: [Int], score: fn(Beetle) -> Int) -> List<Int> {
+  among.filter(seat => among.all(other => score(@beetles[other]) <= score(@beetles[seat])))
+}
+
+fn Referee.climb(edit self) -> Int {
+  highest = @best(seats, beetle => beetle.bid)
+  kept = highest.filter(seat => @beetles[seat].bid >= @beetles[seat].boast)
+  loudest = if kept.is_empty() { highest } else { @best(kept, beetle => beetle.boast) }
+  climber = @best(loudest, beetle => -beetle.ledge)[0]
+  @beetles[climber].ledge += 1
+
+  place = if @beetles[climber].ledge == 5 { "the top" } else { "ledge {@beetles[climber].ledge}" }
+  tie = if highest.size > 1 { ", winning the tie" } else { "" }
+  @expect_line("{@beetles[climber].does("climb")} to {place}{tie}.")
+  climber
+}
+
+fn Referee.pay(edit self, climber: Int) {
+  payment = @beetles[climber].bid
+  if payment == 0 { return @expect_line("It costs nothing at all.") }
+
+  @beetles[climber].ball -= payment
+  below = seats.filter(seat => @beetles[seat].ledge < @beetles[climber].ledge)
+  if below.is_empty() {
+    @heap += payment
+    return @expect_line("The payment of {payment} rolls past everyone, and waits at the bottom.")
+  }
+
+  fed = @best(@best(below, beetle => beetle.ledge), beetle => -beetle.ball)[0]
+  @beetles[fed].ball += payment
+  @expect_line("The payment of {payment} tumbles down and sticks to {@beetles[fed].object()}.")
+}
+
+fn Referee.slip(edit self, seat: Int) {
+  if @catchers(seat).is_empty() { return }
+
+  edit liar = @beetles[seat]
+  var fall = "{liar.does("skid")} about at the bottom"
+  if liar.ledge > 0 {
+    liar.ledge -= 1
+    fall = "{liar.does("slip")} back to ledge {liar.ledge}"
+  }
+
+  @expect_line("Caught by {listed(@catchers(seat))}! {fall}.")
+}
+
+fn Referee.scoop(edit self, waiting: Int, climber: Int) {
+  lowest = @best(seats, beetle => -beetle.ledge)
+  if waiting == 0 or lowest.size > 1 or lowest[0] == climber { return }
+
+  @heap -= waiting
+  @beetles[lowest[0]].ball += waiting
+  @expect_line("{@beetles[lowest[0]].does("scoop")} up the heap of {waiting}, as the straggler.")
+}
+
+fn Referee.note_passes(edit self, earlier: [Beetle]) {
+  for seat in seats {
+    @beetles[seat].was_passed = seats.any(other => {
+      earlier[other].ledge <= earlier[seat].ledge and @beetles[other].ledge > @beetles[seat].ledge
+    })
+  }
+
+  passed = @beetles.filter(beetle => beetle.was_passed)
+  if not passed.is_empty() { @expect_line("Just passed: {listed(passed)}.") }
+}
+
+fn Referee.follow_turn(edit self) {
+  @check_hill()
+  @hear_boasts()
+  ball = @beetles[you].ball
+  boast = @hear_answer("What do you boast?", max(ball, 1))
+  @watch_gestures()
+  bid = @hear_answer("You boasted {boast}. What do you really bid?", ball)
+  @beetles[you] = Beetle { ..@beetles[you], boast, bid }
+  @expect_line("")
+  @read_poster()
+
+  earlier = copy @beetles
+  waiting = @heap
+  climber = @climb()
+  @pay(climber)
+  for seat in seats { @slip(seat) }
+  @scoop(waiting, climber)
+  @note_passes(earlier)
+  @expect_line("")
+}
+
+// Checks a race from its first turn to its winner. Each line of the input is a number or "all".
+pub fn check_race(input: Str, output: Str) {
+  start = output.find_bytes("Turn 1\n") else panic("the race never began")
+  var referee = Referee {
+    unread: output[start..].lines().map(line => Text(line)).reversed(),
+    answers: words(input).reversed(),
+    beetles: ["Bruno", "Dot", "Vesper", "You"].map(name => Beetle { name }),
+  }
+
+  var turn = 1
+  while referee.beetles.all(beetle => beetle.ledge < 5) {
+    referee.expect_line("Turn {turn}")
+    referee.follow_turn()
+    turn += 1
+  }
+
+  referee.check_hill()
+  referee.expect_line("")
+  [winner] = referee.beetles.filter(beetle => beetle.ledge == 5) else panic("one beetle wins")
+  expect referee.next_line().starts_with(winner.does("win").upper_ascii())
+}
