@@ -269,3 +269,10 @@ test "the referee sees ties, heaps, slips and every winner" with scenarios {
     expect events.filter(event => not told.contains(event)).is_empty()
   })
 }
+
+test "the referee counts a long standoff to the same turn as Bruno does" with scenarios {
+  with_game(() => {
+    turns = refereed(17185, "1\nall\n".repeat(100)).split_text("\nTurn ").list()
+    expect turns.find_where(turn => turn.contains("Bruno  boasts 0.")) == 71
+  })
+}

@@ -9,6 +9,8 @@ type Beetle {
   was_passed: Bool = false,
   boast: Int = 0,
   bid: Int = 0,
+  taunt: Text = "",
+  gesture: Text = "",
 }
 
 // Seats, in the order of boasting.
@@ -23,6 +25,8 @@ type Referee {
   answers: List<Text>,  // the lines that were typed, with the next one last
   beetles: List<Beetle>,
   heap: Int = 0,
+  standoff: Int = 0,      // how many turns in a row have ended with a beetle on ledge 4
+  surprise: Int? = none,  // your last bid, if it wasn't what you boasted
 }
 
 fn Referee.next_line(edit self) -> Text { @unread.pop() else panic("the output ended too soon") }
@@ -77,6 +81,7 @@ fn Referee.hear_boasts(edit self) {
     heard = words(@next_line())
     expect heard[0] == @beetles[seat].name and heard[1] == "boasts"
     @beetles[seat].boast = number(heard[2].trim_suffix("."))
+    @beetles[seat].taunt = heard[3..].join(" ")
     expect @beetles[seat].boast <= max(@beetles[seat].ball, 1)
   }
 }
@@ -93,7 +98,11 @@ fn Referee.hear_answer(edit self, question: Str, limit: Int) -> Int {
 }
 
 fn Referee.watch_gestures(edit self) {
-  for seat in [bruno, dot, vesper] { expect words(@next_line())[0] == @beetles[seat].name }
+  for seat in [bruno, dot, vesper] {
+    gesture = @next_line()
+    expect words(gesture)[0] == @beetles[seat].name
+    @beetles[seat].gesture = gesture
+  }
 }
 
 fn Referee.read_poster(edit self) {
@@ -113,6 +122,36 @@ fn Referee.read_poster(edit self) {
     bluff = if beetle.bid < beetle.boast { "bluff" } else { "" }
     expect stamps[seat] == if @catchers(seat).is_empty() { bluff } else { "CAUGHT" }
   }
+}
+
+fn Beetle.dances(self) -> Bool { @gesture.contains("dances on her ball") }
+
+fn Beetle.lowers_horn(self) -> Bool { @gesture.contains("lowers his horn") }
+
+fn Referee.check_dot(self) {
+  her = @beetles[dot]
+  expect her.dances() == (her.bid >= 5) and not her.lowers_horn()
+}
+
+fn Referee.check_vesper(self) {
+  her = @beetles[vesper]
+  expect her.bid == if her.was_passed { her.boast / 2 } else { her.boast }
+  expect (her.bid < her.boast) == her.was_passed
+  expect her.taunt.lower_ascii().contains("pass") == her.was_passed
+  expect not her.dances() and not her.lowers_horn()
+}
+
+fn Referee.check_bruno(self) {
+  him = @beetles[bruno]
+  believed = [dot, vesper, you].map(seat => {
+    said = @beetles[seat].boast
+    min(@beetles[seat].ball, if seat == you { @surprise else said } else { said })
+  })
+
+  loudest = believed.max() else panic("there are three others")
+  expect him.bid == if him.lowers_horn() { loudest + 1 } else { max(him.boast - 1, 0) }
+  expect (him.boast == 0) == (him.ball == 0 or @standoff >= 50)
+  expect not him.dances()
 }
 
 // Keeps those of the seats that have the highest score.
@@ -193,6 +232,10 @@ fn Referee.follow_turn(edit self) {
   @expect_line("")
   @read_poster()
 
+  @check_dot()
+  @check_vesper()
+  @check_bruno()
+
   earlier = copy @beetles
   waiting = @heap
   climber = @climb()
@@ -201,6 +244,9 @@ fn Referee.follow_turn(edit self) {
   @scoop(waiting, climber)
   @note_passes(earlier)
   @expect_line("")
+
+  @standoff = if @beetles.any(beetle => beetle.ledge == 4) { @standoff + 1 } else { 0 }
+  @surprise = if bid == boast { none } else { bid }
 }
 
 // Checks a race from its first turn to its winner. Each line of the input is a number or "all".
