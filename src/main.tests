@@ -220,6 +220,14 @@ test "a race ends even if you and Bruno keep blocking Vesper at the last ledge" 
   })
 }
 
+// This was the longest race of any fixed routine, on the million seeds that the game picks from.
+test "the slowest race that's known ends on turn 156" with scenarios {
+  with_game(() => {
+    expect is_won_within(157, seed: 943571, boast: 4, bid: 3)
+    expect not is_won_within(156, seed: 943571, boast: 4, bid: 3)
+  })
+}
+
 fn refereed(seed: Int, input: Str) -> Text {
   output = printed(seed, input)
   referee.check_race(input, output)
