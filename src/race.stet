@@ -69,7 +69,7 @@ fn Race.play_turn(edit self, edit input: io.Reader) {
   claim before ask_boast(_, now) { now == old @hill }
   claim before ask_bid(_, now, _) { now == old @hill }
 
-  // It's settled on the hill that you were shown, with the boast that you gave.
+  // The turn is settled on the hill that it began with, and with the boast that you gave.
   claim before Hill.settle(now, plays) {
     now == old @hill and last ask_boast returned boast and plays.by(:you).boast == boast
   }

@@ -174,6 +174,12 @@ pub fn seal(hill: Hill, boasts: Boasts, your_boast: Dung, your_last: Play?, edit
   claim every rival: Rival { plays.by(rival.beetle).boast == boasts.by(rival) }
   claim every rival: Rival { plays.by(rival.beetle).bid <= hill.ball(rival.beetle) }
 
+  // Nobody gives another's tell.
+  claim every rival: Rival {
+    (rival == :dot or result.gesture(rival) != :dance)
+      and (rival == :bruno or result.gesture(rival) != :lowered_horn)
+  }
+
   // Dot dances before every big bid, and at no other time.
   claim (result.gesture(:dot) == :dance) == (plays.by(:dot).bid >= big_bid)
 
