@@ -37,7 +37,7 @@
 - On an ordinary turn, a rival is ready to spend an eighth of her ball, rounded down, plus 1 to 3 by chance. It's never more than her ball.
 - One ledge from the top, she's ready to spend her whole ball.
 - If she's lower, and her ball is larger than that of everyone who is one ledge from the top, she's ready to spend one more than the largest of those balls, or the most that she would on an ordinary turn if that's more. There's no chance in it. If her ball only equals the largest, it's an ordinary turn.
-- Vesper boasts what she's ready to spend, plus 1 to 3 by chance if she has been passed. Dot boasts 1 to 4, and Bruno 2 to 4. Each is cut to what she may boast.
+- Vesper boasts what she's ready to spend, plus 1 to 3 by chance if she has been passed. Dot boasts 1 to 4, and Bruno 2 to 4. None boasts more than her ball, except that Vesper boasts 1 if she's passed with nothing.
 - Dot and Bruno can afford a price that's within the ball, and at most one more than they're ready to spend.
 - One ledge from the top, Dot bids her whole ball. Elsewhere her price is one more than the loudest of the others' boasts, as she believes them, and at least 5. If she can afford it, she bids that or one more by chance, or what she's ready to spend if that's more. Otherwise she bids 0 to 3.
 - All other fidgets mean nothing.
