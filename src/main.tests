@@ -220,6 +220,23 @@ test "a race ends even if you and Bruno keep blocking Vesper at the last ledge" 
   })
 }
 
+test "a race ends even if you and Bruno keep catching each other below the last ledge"
+    with scenarios {
+  with_game(() => {
+    expect is_won_within(200, seed: 14888992, boast: 3, bid: 48)
+    expect is_won_within(200, seed: 58296087, boast: 48, bid: 48)
+    expect is_won_within(200, seed: 42230051, boast: 5, bid: 46)
+  })
+}
+
+test "a race ends even if it goes round in a circle before anyone has reached the last ledge"
+    with scenarios {
+  with_game(() => {
+    expect is_won_within(200, seed: 159586630, boast: 5, bid: 46)
+    expect is_won_within(200, seed: 201171652, boast: 2, bid: 46)
+  })
+}
+
 // This was the longest race of any fixed routine, on the million seeds that the game picks from.
 test "the slowest race that's known ends on turn 156" with scenarios {
   with_game(() => {
