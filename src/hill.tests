@@ -1,5 +1,7 @@
 // Arrays list the beetles in the order you, Dot, Vesper, Bruno.
+import random { Rng }
 import ./helpers { honest, plays }
+import ./rivals
 
 fn Hill.passed(self) -> List<Beetle> { Beetle.all.filter(beetle => @was_passed(beetle)) }
 
@@ -105,4 +107,47 @@ test "a standoff is long from its 50th turn, and is over once nobody is one from
   expect not once.is_long_standoff() and twice.is_long_standoff()
   expect twice.settle(honest([0, 1, 0, 0])).hill.is_long_standoff()
   expect twice.settle(plays([1, 0, 1, 0], [0, 0, 1, 0])).hill.standoff == 0
+}
+
+// A hill on which one ball, or the heap, has nearly all of the dung. The others have so little that
+// chance hardly moves their bids, which is what lets a race go round in a circle.
+fn lopsided_hill(edit rng: Rng) -> Hill {
+  var ledges: [Ledge; 4] = [0; 4], balls: [Dung; 4] = [0; 4]
+  for seat in 0..4 {
+    ledges[seat] = rng.below(summit)
+    balls[seat] = rng.below(4)
+  }
+
+  var heap = rng.below(4)
+  rest = total_dung - balls.sum() - heap
+  hoarder = rng.below(5)
+  if hoarder < 4 { balls[hoarder] += rest } else { heap += rest }
+  Hill { ledges, balls, heap, earlier_ledges: ledges }
+}
+
+// Repeats a boast and a bid, or the most that's allowed, until turn 200. With an empty ball, a
+// player who types `all` boasts 0, and one who types her limit boasts 1.
+fn stalls(start: Hill, routine: Play, types_all: Bool, edit rng: Rng) -> Bool {
+  var now = start, your_last: Play? = none
+  for _ in 1..200 {
+    boasts = rivals.boast(now, edit rng)
+    boast = min(routine.boast, if types_all { now.ball(:you) } else { now.boast_limit(:you) })
+    bid = min(routine.bid, now.ball(:you))
+    now = now.settle(rivals.seal(now, boasts, boast, your_last, edit rng).reveal(bid)).hill
+    your_last = Play { boast, bid }
+    if now.winner() is not none { return false }
+  }
+
+  true
+}
+
+// Seeds reach these hills too seldom for test/routines.stet to meet them, so this starts on them.
+test "no fixed routine stalls a race, even from a lopsided hill" (seed: u64, types_all: Bool) {
+  var rng = random.new(seed)
+  for boast in 0..=total_dung {
+    for bid in 0..=total_dung {
+      start = lopsided_hill(edit rng)
+      expect not stalls(start, Play { boast, bid }, types_all, edit rng)
+    }
+  }
 }
