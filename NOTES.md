@@ -1,8 +1,8 @@
 # Notes
 
 ## Open questions about the spec
-- **Is Bruno's boast of 0 the right way to end a standoff?** Rule 9 doesn't follow from what the rivals are ready to spend: a repeated boast and bid can catch Bruno for ever. So he stops boasting after a long standoff (see his habits). It's the one exception to each rival boasting as usual when a beetle nears the top.
-- **May the rivals break a stall before anyone has reached ledge 4?** Seeds have to keep playing the same until then, so they don't. Such a circle exists on made-up hills where Dot and Vesper have next to nothing, but no seed is known to reach one. A search of every fixed routine, on all the million seeds that the game picks from, found none. `--seed` takes larger ones too.
+- **Is Bruno's boast of 0 the right way to end a race that drags on?** Rule 9 doesn't follow from what the rivals are ready to spend: a repeated boast and bid can catch Bruno for ever. So he stops boasting after a long standoff, or a long race (see his habits). It's the one exception to each rival boasting as usual.
+- **May the rivals break a stall before anyone has reached ledge 4?** Seeds were to keep playing the same until then, but a few go round in a circle that never gets there, such as 159586630 with a boast of 5 and a bid of 46. Rule 9 is taken to come first, so Bruno stops boasting after turn 100 wherever the beetles stand. The alternative is to let those races go on until you change your routine.
 - **What is "an equal bid"?** It's read as a bid equal to the liar's real bid, so you catch a liar by guessing what she really commits. It could also mean a bid equal to her boast.
 - **Who is "the next straggler"?** It's read as the next beetle to end a turn alone on the lowest ledge, without having won that turn's bid. Dung that reached the bottom this turn waits for a later one.
 - **Do losing bidders pay?** The spec has one payment, so only the highest bidder pays.
@@ -32,7 +32,7 @@
 - **Dot** dances on her ball exactly when she bids 5 or more. Her boast means nothing.
 - **Vesper** bids exactly her boast, except on the turn after she's passed, when she bids half of it, rounded down.
 - **Bruno** lowers his horn and bids one more than the loudest of the others' boasts, as he believes them, if he can afford that. Otherwise he bids one less than his own boast, or 0 if he boasted 0.
-- Once 50 turns in a row have ended with a beetle one ledge from the top, Bruno boasts 0, so he can't be caught. That lasts until nobody is on that ledge. His horn means what it always does.
+- Once 50 turns in a row have ended with a beetle one ledge from the top, Bruno boasts 0, so he can't be caught. That lasts until nobody is on that ledge. From turn 101 he boasts 0 for the rest of the race. His horn means what it always does.
 - If your last bid differed from your last boast, Dot and Bruno ignore your new boast, and expect that bid again. They never believe a boast beyond its ball.
 - On an ordinary turn, a rival is ready to spend an eighth of her ball, rounded down, plus 1 to 3 by chance. It's never more than her ball.
 - One ledge from the top, she's ready to spend her whole ball.

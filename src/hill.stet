@@ -23,6 +23,10 @@ pub type Dung = Int where 0 <= it <= total_dung
 const long_standoff = 50
 type Standoff = Int where 0 <= it <= long_standoff
 
+// A race can also go round in a circle lower down, so all of its turns are counted in the same way.
+const long_race = 100
+type Turns = Int where 0 <= it <= long_race
+
 // What one beetle said that she'd spend, and what she really committed.
 pub data Play { boast: Dung, bid: Dung }
 
@@ -52,6 +56,7 @@ pub type Hill {
   pub readonly heap: Dung = 0,          // what has rolled past everyone
   earlier_ledges: [Ledge; 4] = [0; 4],  // where the beetles stood before the last turn
   standoff: Standoff = 0,
+  turns: Turns = 0,
 }
   // The total amount of dung never changes.
   claim @balls.sum() + @heap == total_dung
@@ -69,7 +74,7 @@ pub fn Hill.new() -> Hill {
     result.ledge(beetle) == 0 and result.ball(beetle) == 12 and not result.was_passed(beetle)
   }
 
-  claim result.standoff == 0
+  claim result.standoff == 0 and result.turns == 0
 
   Hill {}
 }
@@ -88,10 +93,10 @@ pub fn Hill.was_passed(self, beetle: Beetle) -> Bool {
   })
 }
 
-pub fn Hill.is_long_standoff(self) -> Bool {
-  claim result == (@standoff >= 50)
+pub fn Hill.has_dragged_on(self) -> Bool {
+  claim result == (@standoff >= 50 or @turns >= 100)
 
-  @standoff == long_standoff
+  @standoff == long_standoff or @turns == long_race
 }
 
 pub fn Hill.winner(self) -> Beetle? {
@@ -220,6 +225,9 @@ pub fn Hill.settle(self, plays: Plays) -> Outcome {
   spec is_standoff = any beetle: Beetle { result.hill.ledge(beetle) == summit - 1 }
   claim result.hill.standoff == if is_standoff { min(@standoff + 1, 50) } else { 0 }
 
+  // Every turn adds to the length of the race, and nothing starts that count again.
+  claim result.hill.turns == min(@turns + 1, 100)
+
   // The harms: keeping your word never costs a ledge, being outbid never costs dung, nobody reaches
   // the top without winning the bid, and a liar never wins a tie with a beetle who kept her word.
   claim every beetle: Beetle {
@@ -265,6 +273,7 @@ pub fn Hill.settle(self, plays: Plays) -> Outcome {
   }
 
   standoff = if ledges.has(summit - 1) { min(@standoff + 1, long_standoff) } else { 0 }
-  hill = Hill { ledges, balls, heap, earlier_ledges: @ledges, standoff }
+  turns = min(@turns + 1, long_race)
+  hill = Hill { ledges, balls, heap, earlier_ledges: @ledges, standoff, turns }
   Outcome { hill, climber, fed, straggler }
 }

@@ -104,9 +104,16 @@ test "a standoff is long from its 50th turn, and is over once nobody is one from
   hill = Hill { ledges: [4, 1, 0, 0], standoff: 48 }
   once = hill.settle(honest([0, 1, 0, 0])).hill
   twice = once.settle(honest([0, 1, 0, 0])).hill
-  expect not once.is_long_standoff() and twice.is_long_standoff()
-  expect twice.settle(honest([0, 1, 0, 0])).hill.is_long_standoff()
+  expect not once.has_dragged_on() and twice.has_dragged_on()
+  expect twice.settle(honest([0, 1, 0, 0])).hill.has_dragged_on()
   expect twice.settle(plays([1, 0, 1, 0], [0, 0, 1, 0])).hill.standoff == 0
+}
+
+test "a race has dragged on for good after 100 turns, wherever the beetles stand" {
+  once = Hill { turns: 98 }.settle(honest([0, 1, 0, 0])).hill
+  twice = once.settle(honest([0, 1, 0, 0])).hill
+  expect not once.has_dragged_on() and twice.has_dragged_on()
+  expect twice.settle(plays([0, 1, 1, 0], [0, 0, 1, 0])).hill.has_dragged_on()
 }
 
 // A hill on which one ball, or the heap, has nearly all of the dung. The others have so little that

@@ -187,20 +187,26 @@ test "Vesper tops the leader's ball by one, but not if hers only equals it" with
   })
 }
 
-// Gives the same boast and bid each turn, or the most that's allowed if that's less.
+// Gives the same boast and bid each turn, or the most that's allowed if that's less. A race
+// that's won is shown to the referee, who otherwise sees hardly any long ones.
 fn is_won_within(turns: Int, seed: Int, boast: Int, bid: Int) -> Bool {
   game = start_command("--seed {seed}")
-  var seen = 0
+  var seen = 0, typed = List<Text>()
   for _ in 0..turns {
     for amount in [boast, bid] {
       expect becomes_true(1s, () => game.stdout().size > seen)
       output = game.stdout()
-      if output.contains(" WIN") { return true }
+      if output.contains(" WIN") {
+        referee.check_race(typed.join(""), output)
+        return true
+      }
 
       seen = output.size
       (_, some(range)) = output.cut_last('-') else panic("a question ends with its range")
       limit = range.trim_suffix(")\n").to_int() else panic("a range ends with a number")
-      game.type_text("{min(amount, limit)}\n")
+      answer = "{min(amount, limit)}\n"
+      game.type_text(answer)
+      typed.push(answer)
     }
   }
 
@@ -237,11 +243,10 @@ test "a race ends even if it goes round in a circle before anyone has reached th
   })
 }
 
-// This was the longest race of any fixed routine, on the million seeds that the game picks from.
-test "the slowest race that's known ends on turn 156" with scenarios {
+test "a race that's only slow is hurried too, and ends on turn 107" with scenarios {
   with_game(() => {
-    expect is_won_within(157, seed: 943571, boast: 4, bid: 3)
-    expect not is_won_within(156, seed: 943571, boast: 4, bid: 3)
+    expect is_won_within(108, seed: 943571, boast: 4, bid: 3)
+    expect not is_won_within(107, seed: 943571, boast: 4, bid: 3)
   })
 }
 

@@ -25,6 +25,7 @@ type Referee {
   answers: List<Text>,  // the lines that were typed, with the next one last
   beetles: List<Beetle>,
   heap: Int = 0,
+  turns: Int = 0,         // how many have been played
   standoff: Int = 0,      // how many turns in a row have ended with a beetle on ledge 4
   surprise: Int? = none,  // your last bid, if it wasn't what you boasted
 }
@@ -150,7 +151,7 @@ fn Referee.check_bruno(self) {
 
   loudest = believed.max() else panic("there are three others")
   expect him.bid == if him.lowers_horn() { loudest + 1 } else { max(him.boast - 1, 0) }
-  expect (him.boast == 0) == (him.ball == 0 or @standoff >= 50)
+  expect (him.boast == 0) == (him.ball == 0 or @standoff >= 50 or @turns >= 100)
   expect not him.dances()
 }
 
@@ -245,6 +246,7 @@ fn Referee.follow_turn(edit self) {
   @note_passes(earlier)
   @expect_line("")
 
+  @turns += 1
   @standoff = if @beetles.any(beetle => beetle.ledge == 4) { @standoff + 1 } else { 0 }
   @surprise = if bid == boast { none } else { bid }
 }

@@ -104,10 +104,10 @@ pub fn boast(hill: Hill, edit rng: Rng) -> Boasts {
 
   // The other two boast small amounts, whatever they're ready to spend.
   claim min(hill.ball(:dot), 1) <= result.dot <= 4
-  claim hill.is_long_standoff() or min(hill.ball(:bruno), 2) <= result.bruno <= 4
+  claim hill.has_dragged_on() or min(hill.ball(:bruno), 2) <= result.bruno <= 4
 
-  // Bruno boasts 0 all through a long standoff, and otherwise only with an empty ball.
-  claim (result.bruno == 0) == (hill.is_long_standoff() or hill.ball(:bruno) == 0)
+  // Bruno boasts 0 while the race has dragged on, and otherwise only with an empty ball.
+  claim (result.bruno == 0) == (hill.has_dragged_on() or hill.ball(:bruno) == 0)
 
   var vesper = budget(hill, :vesper, edit rng)
   if hill.was_passed(:vesper) {
@@ -117,8 +117,8 @@ pub fn boast(hill: Hill, edit rng: Rng) -> Boasts {
   dot = min(hill.ball(:dot), rng.between(1, 4))
 
   // Bruno's habits are so regular that a player who repeats herself can catch him again and again,
-  // and the race goes round in a circle. After a long standoff he boasts 0, which can't be caught.
-  bruno = if hill.is_long_standoff() { 0 } else { min(hill.ball(:bruno), rng.between(2, 4)) }
+  // and the race goes round in a circle. Once it has dragged on he boasts 0, which can't be caught.
+  bruno = if hill.has_dragged_on() { 0 } else { min(hill.ball(:bruno), rng.between(2, 4)) }
   Boasts { dot, vesper, bruno }
 }
 

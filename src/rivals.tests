@@ -66,9 +66,12 @@ test "after being passed, Vesper pads what she's ready to spend on a poor leader
   expect seal(passed, boasts, 0, none, edit rng).reveal(0).by(:vesper).bid == boasts.vesper / 2
 }
 
-test "Bruno only boasts 0 with an empty ball, or after a long standoff" (hill: Hill, seed: u16) {
+test "Bruno only boasts 0 with an empty ball, or once the race has dragged on" (
+  hill: Hill,
+  seed: u16,
+) {
   var rng = random.new(seed)
-  expect (boast(hill, edit rng).bruno == 0) == (hill.ball(:bruno) == 0 or hill.is_long_standoff())
+  expect (boast(hill, edit rng).bruno == 0) == (hill.ball(:bruno) == 0 or hill.has_dragged_on())
 }
 
 // The claims give the range of each amount that's left to chance, and not that all of it is used.
