@@ -62,7 +62,7 @@ fn Race.play_turn(edit self, edit input: io.Reader) {
     last rivals.seal returned bids and last ask_bid returned bid and plays == bids.reveal(bid)
   }
 
-  // Your input is only read to ask once for your boast, and once for your bid.
+  // `Stdin` is only read to ask once for your boast, and once for your bid.
   claim never uses prompt.ask_amount except [ask_boast, ask_bid]
   claim never uses Stdin except [prompt.ask_amount]
   claim ask_boast.calls.size <= 1 and ask_bid.calls.size <= 1
@@ -83,6 +83,17 @@ fn Race.play_turn(edit self, edit input: io.Reader) {
       and boasts == made
       and last ask_boast returned given
       and boast == given
+  }
+
+  // Piped answers can be seen in the reader's buffer without using `Stdin`. They can't reach the
+  // rivals by way of their luck, since only the rivals' own draws change that.
+  claim before rivals.boast(_, luck) { luck == old @decisions }
+  claim before rivals.seal(_, _, _, _, luck) {
+    every rivals.boast(_, left) returned _ { luck == left }
+  }
+
+  claim if succeeds {
+    every rivals.seal(_, _, _, _, left) returned _ { @decisions == left }
   }
 
   // The turn is settled once, and the race keeps the hill that it left and the play that you made.
@@ -151,7 +162,22 @@ pub fn Race.play(edit self, edit input: io.Reader) {
     }
   }
 
+  // Nor does anything between turns change their luck.
+  claim before Race.play_turn(race, _) {
+    if Race.play_turn never called {
+      race.decisions == old @decisions
+    } else {
+      last Race.play_turn(left, _) returned _ and race.decisions == left.decisions
+    }
+  }
+
   loop {
+    invariant if Race.play_turn never called {
+      @decisions == old @decisions
+    } else {
+      last Race.play_turn(left, _) returned _ and @decisions == left.decisions
+    }
+
     invariant if Hill.settle never called {
       @hill == old @hill and @your_last == old @your_last
     } else {
