@@ -45,6 +45,11 @@ fn understand(line: [u8], ball: Dung, limit: Dung) -> Answer {
   }
 }
 
+spec fn has_given_amount(ball: Dung, limit: Dung) -> Bool {
+  last io.Reader.read_line returned some(line)
+    and any amount in 0..=limit { spells(line, ball, amount) }
+}
+
 // Asks until it gets a number from 0 to `limit`, or `all`, which stands for `ball`.
 pub fn ask_amount(edit input: io.Reader, question: Str, ball: Dung, limit: Dung) -> Dung {
   require ball <= limit
@@ -54,7 +59,13 @@ pub fn ask_amount(edit input: io.Reader, question: Str, ball: Dung, limit: Dung)
       and understand(line, ball, limit) == :amount(result)
   }
 
+  // The first line that gives an amount is the answer. It's never dropped or asked for again.
+  claim before io.Reader.read_line { not has_given_amount(ball, limit) }
+  claim if not succeeds { not has_given_amount(ball, limit) }
+
   loop {
+    invariant not has_given_amount(ball, limit)
+
     Console.print("{question} (0-{limit})")
     line = input.read_line() else fail Left {}
     match understand(line, ball, limit) {

@@ -38,6 +38,8 @@ fn ask_boast(edit input: io.Reader, now: Hill) -> Dung {
       and result == typed
   }
 
+  claim prompt.ask_amount.calls.size <= 1
+
   prompt.ask_amount(edit input, "What do you boast?", now.ball(:you), now.boast_limit(:you))
 }
 
@@ -46,6 +48,8 @@ fn ask_bid(edit input: io.Reader, now: Hill, boast: Dung) -> Dung {
   claim if succeeds {
     last prompt.ask_amount(_, _, now.ball(:you), now.ball(:you)) returned typed and result == typed
   }
+
+  claim prompt.ask_amount.calls.size <= 1
 
   question = "You boasted {boast}. What do you really bid?"
   prompt.ask_amount(edit input, question, now.ball(:you), now.ball(:you))
