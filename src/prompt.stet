@@ -64,8 +64,6 @@ pub fn ask_amount(edit input: io.Reader, question: Str, ball: Dung, limit: Dung)
   claim if not succeeds { not has_given_amount(ball, limit) }
 
   loop {
-    invariant not has_given_amount(ball, limit)
-
     Console.print("{question} (0-{limit})")
     line = input.read_line() else fail Left {}
     match understand(line, ball, limit) {
