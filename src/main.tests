@@ -306,3 +306,38 @@ test "the referee counts a long standoff to the same turn as Bruno does" with sc
     expect turns.find_where(turn => turn.contains("Bruno  boasts 0.")) == 71
   })
 }
+
+fn printed_turn(output: Str, turn: Int) -> Text { output.split_text("\nTurn ").list()[turn] }
+
+const heap_rule: List<Text> = [
+  "  * The payment sticks to the nearest beetle below. If it rolls past everyone,",
+  "    it waits in a heap. The next beetle to end a later turn alone in last place",
+  "    scoops it up, unless she won that turn's bid.",
+]
+
+test "a climber who is still alone in last place misses the heap, as the rules say" with scenarios {
+  with_game(() => {
+    output = printed(1293, "3\n2\n".repeat(15))
+    expect printed_turn(output, 15).contains("YOU ●39  (heap: 2)\n")
+    expect printed_turn(output, 15).contains("You climb to ledge 1.\n")
+    expect printed_turn(output, 16).contains(`▒\__ YOU ●37` + "\n    0 ")
+    expect printed_turn(output, 16).contains(`▒\__ (heap: 4)`)
+    expect output.contains(heap_rule.join("\n"))
+  })
+}
+
+test "dung that has just rolled down waits for a later turn, as the rules say" with scenarios {
+  with_game(() => {
+    output = printed(1, "4\n".repeat(8))
+    expect printed_turn(output, 4).contains("The payment of 4 rolls past everyone")
+    expect printed_turn(output, 5).contains(`▒\__ Bruno ●11  (heap: 4)`)
+    expect output.contains(heap_rule.join("\n"))
+  })
+}
+
+test "the rule about the heap is printed at the start, and for help at either question"
+    with scenarios {
+  with_game(() => {
+    expect printed(4, "help\n3\nhelp\nquit\n").count("\n{heap_rule.join("\n")}\n  * ") == 3
+  })
+}
