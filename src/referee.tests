@@ -1,6 +1,9 @@
 // A referee, who follows a race from what was typed and checks each line that was printed. It only
 // takes the rivals' boasts and bids from the output, and works out the rest by the rules in
 // README.md and NOTES.md. It imports nothing from the game, so that it can't share a mistake.
+//
+// For the heap, it goes by the rules that the game printed. It applies a condition only if the
+// player was told of it, so the game fails here if it does more than it says, or less.
 
 type Beetle {
   name: Text,
@@ -23,6 +26,7 @@ const seats: List<Int> = [bruno, dot, vesper, you]
 type Referee {
   unread: List<Text>,   // the lines that were printed, with the next one last
   answers: List<Text>,  // the lines that were typed, with the next one last
+  rules: Text,          // what was printed before the first turn, as one line
   beetles: List<Beetle>,
   heap: Int = 0,
   turns: Int = 0,         // how many have been played
@@ -202,9 +206,12 @@ fn Referee.slip(edit self, seat: Int) {
   @expect_line("Caught by {listed(@catchers(seat))}! {fall}.")
 }
 
-fn Referee.scoop(edit self, waiting: Int, climber: Int) {
+fn Referee.scoop(edit self, earlier_heap: Int, climber: Int) {
+  expect @rules.contains("alone in last place")
   lowest = @best(seats, beetle => -beetle.ledge)
-  if waiting == 0 or lowest.size > 1 or lowest[0] == climber { return }
+  waiting = if @rules.contains("end a later turn") { earlier_heap } else { @heap }
+  if waiting == 0 or lowest.size > 1 { return }
+  if @rules.contains("unless she won that turn's bid") and lowest[0] == climber { return }
 
   @heap -= waiting
   @beetles[lowest[0]].ball += waiting
@@ -238,11 +245,11 @@ fn Referee.follow_turn(edit self) {
   @check_bruno()
 
   earlier = copy @beetles
-  waiting = @heap
+  earlier_heap = @heap
   climber = @climb()
   @pay(climber)
   for seat in seats { @slip(seat) }
-  @scoop(waiting, climber)
+  @scoop(earlier_heap, climber)
   @note_passes(earlier)
   @expect_line("")
 
@@ -257,6 +264,7 @@ pub fn check_race(input: Str, output: Str) {
   var referee = Referee {
     unread: output[start..].lines().map(line => Text(line)).reversed(),
     answers: words(input).reversed(),
+    rules: words(output[..start]).join(" "),
     beetles: ["Bruno", "Dot", "Vesper", "You"].map(name => Beetle { name }),
   }
 
