@@ -4,19 +4,19 @@
 - **Is Bruno's boast of 0 the right way to end a race that drags on?** Rule 9 doesn't follow from what the rivals are ready to spend: a repeated boast and bid can catch Bruno for ever. So he stops boasting after a long standoff, or a long race (see his habits). It's the one exception to each rival boasting as usual.
 - **May the rivals break a stall before anyone has reached ledge 4?** Seeds were to keep playing the same until then, but a few go round in a circle that never gets there, such as 159586630 with a boast of 5 and a bid of 46. Rule 9 is taken to come first, so Bruno stops boasting after turn 100 wherever the beetles stand. The alternative is to let those races go on until you change your routine.
 - **What is "an equal bid"?** It's read as a bid equal to the liar's real bid, so you catch a liar by guessing what she really commits. It could also mean a bid equal to her boast.
-- **Who is "the next straggler"?** It's read as the next beetle to end a turn alone on the lowest ledge, without having won that turn's bid. Dung that reached the bottom this turn waits for a later one.
 - **Do losing bidders pay?** The spec has one payment, so only the highest bidder pays.
 
 ## Rules that must always hold
 1. The total amount of dung never changes.
 2. The highest bidder climbs one ledge and pays what she bid. Nobody else climbs or loses dung.
-3. The payment sticks to the nearest beetle below. If there's nobody below, it waits at the bottom for the next straggler.
+3. The payment sticks to the nearest beetle below. If there's nobody below, it waits at the bottom for the next straggler: the next beetle to end a later turn alone in last place, unless she won that turn's bid.
 4. I slip back a ledge when I bid under my boast and someone else bids the same as I did, and never otherwise.
 5. Rivals never peek at my bid.
 6. A rival's tell never misleads me.
 7. The first beetle to the top wins, in about five minutes.
 8. A beetle nearing the top never makes a rival ready to spend less than on an ordinary turn.
 9. Repeating one boast and one bid doesn't stall the race for hundreds of turns.
+10. What the printed rules say about the heap is what happens to it.
 
 ## Other rules that a player would notice
 - A turn is settled in this order: the climb, the payment, the slips, the heap. So the payment can stick to a beetle on the ledge that the climber has just left.

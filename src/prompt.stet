@@ -10,7 +10,8 @@ pub const rules = """
     * Everyone BOASTS how much of their ball they'll spend, then BIDS in secret.
     * The highest bidder climbs a ledge, and is the only one who pays.
     * The payment sticks to the nearest beetle below. If it rolls past everyone,
-      it waits in a heap for the next beetle to be left alone in last place.
+      it waits in a heap. The next beetle to end a later turn alone in last place
+      scoops it up, unless she won that turn's bid.
     * Bid under your boast, and you slip a ledge if anyone's bid equals yours.
     * A tie goes to the loudest boast that was kept, then to the lower beetle,
       then to whoever boasted first.
