@@ -341,3 +341,28 @@ test "the rule about the heap is printed at the start, and for help at either qu
     expect printed(4, "help\n3\nhelp\nquit\n").count("\n{heap_rule.join("\n")}\n  * ") == 3
   })
 }
+
+test "Bruno tops a bid that nobody boasted, and the fly says so when he wins" with scenarios {
+  with_game(() => {
+    output = printed(35, "0\n4\n".repeat(12))
+    turn = printed_turn(output, 4)
+    expect ["Bruno", "Dot", "Vesper", "You"].map(name => poster_row(turn, name).0) == [2, 3, 2, 0]
+    expect turn.contains("lowers his horn") and poster_row(turn, "Bruno").1 == 5
+    expect output.lines().last_items(6).map(line => Text(line)) == [
+      "BRUNO WINS. \"Smaller hill than I'm used to.\"",
+      "  A fly whispers: horn down, he bids one over the loudest boast but his own.",
+      "  If you didn't bid your boast last turn, he takes that bid for your boast now.",
+      "  He counts no boast as more than its ball.",
+      "  Horn up, he bids one under his own boast, but never below 0.",
+      "To run this race again, use --seed 35",
+    ]
+  })
+}
+
+test "Bruno doesn't top his own boast, or one of yours that follows a lie" with scenarios {
+  with_game(() => {
+    turn = printed_turn(printed(1391, "3\n2\n".repeat(9)), 6)
+    expect ["Bruno", "Dot", "Vesper", "You"].map(name => poster_row(turn, name).0) == [4, 1, 1, 3]
+    expect turn.contains("lowers his horn") and poster_row(turn, "Bruno").1 == 3
+  })
+}
