@@ -2,6 +2,9 @@
 import random
 import server/scenarios { CommandResult, becomes_true, run_command, start_command }
 import ./referee
+import ./voices
+
+const bruno_hint = voices.ending(:bruno).join("\n")
 
 fn with_game(scene: fn()) { scenarios.run(main, autostart: false, scene) }
 
@@ -197,7 +200,7 @@ fn is_won_within(turns: Int, seed: Int, boast: Int, bid: Int) -> Bool {
       expect becomes_true(1s, () => game.stdout().size > seen)
       output = game.stdout()
       if output.contains(" WIN") {
-        referee.check_race(typed.join(""), output)
+        referee.check_race(typed.join(""), output, bruno_hint)
         return true
       }
 
@@ -252,7 +255,7 @@ test "a race that's only slow is hurried too, and ends on turn 107" with scenari
 
 fn refereed(seed: Int, input: Str) -> Text {
   output = printed(seed, input)
-  referee.check_race(input, output)
+  referee.check_race(input, output, bruno_hint)
   output
 }
 

@@ -2,8 +2,9 @@
 // takes the rivals' boasts and bids from the output, and works out the rest by the rules in
 // README.md and NOTES.md. It imports nothing from the game, so that it can't share a mistake.
 //
-// For the heap, it goes by the rules that the game printed. It applies a condition only if the
-// player was told of it, so the game fails here if it does more than it says, or less.
+// For the heap it goes by the rules that the game printed, and for Bruno's bid by the fly's hint.
+// It applies a condition only if the player is told of it, so the game fails here if it does more
+// than it says, or less.
 
 type Beetle {
   name: Text,
@@ -27,6 +28,7 @@ type Referee {
   unread: List<Text>,   // the lines that were printed, with the next one last
   answers: List<Text>,  // the lines that were typed, with the next one last
   rules: Text,          // what was printed before the first turn, as one line
+  hint: Text,           // what the fly whispers about Bruno, as one line
   beetles: List<Beetle>,
   heap: Int = 0,
   turns: Int = 0,         // how many have been played
@@ -146,15 +148,33 @@ fn Referee.check_vesper(self) {
   expect not her.dances() and not her.lowers_horn()
 }
 
+fn Referee.hinted_boast(self, seat: Int) -> Int {
+  var boast = @beetles[seat].boast
+  if seat == you and @hint.contains("takes that bid for your boast") {
+    boast = @surprise else boast
+  }
+
+  if @hint.contains("no boast as more than its ball") { boast = min(boast, @beetles[seat].ball) }
+  boast
+}
+
+// What a player who follows the hint expects Bruno to bid.
+fn Referee.hinted_bid(self) -> Int {
+  him = @beetles[bruno]
+  if him.lowers_horn() {
+    expect @hint.contains("one over the loudest boast")
+    heard = if @hint.contains("but his own") { seats.filter(seat => seat != bruno) } else { seats }
+    loudest = heard.map(seat => @hinted_boast(seat)).max() else panic("there are three others")
+    return loudest + 1
+  }
+
+  expect @hint.contains("one under his own")
+  if @hint.contains("never below 0") { max(him.boast - 1, 0) } else { him.boast - 1 }
+}
+
 fn Referee.check_bruno(self) {
   him = @beetles[bruno]
-  believed = [dot, vesper, you].map(seat => {
-    said = @beetles[seat].boast
-    min(@beetles[seat].ball, if seat == you { @surprise else said } else { said })
-  })
-
-  loudest = believed.max() else panic("there are three others")
-  expect him.bid == if him.lowers_horn() { loudest + 1 } else { max(him.boast - 1, 0) }
+  expect him.bid == @hinted_bid()
   expect (him.boast == 0) == (him.ball == 0 or @standoff >= 50 or @turns >= 100)
   expect not him.dances()
 }
@@ -259,12 +279,14 @@ fn Referee.follow_turn(edit self) {
 }
 
 // Checks a race from its first turn to its winner. Each line of the input is a number or "all".
-pub fn check_race(input: Str, output: Str) {
+// The hint is given, since it's only printed after a race that Bruno wins.
+pub fn check_race(input: Str, output: Str, hint: Str) {
   start = output.find_bytes("Turn 1\n") else panic("the race never began")
   var referee = Referee {
     unread: output[start..].lines().map(line => Text(line)).reversed(),
     answers: words(input).reversed(),
     rules: words(output[..start]).join(" "),
+    hint: words(hint).join(" "),
     beetles: ["Bruno", "Dot", "Vesper", "You"].map(name => Beetle { name }),
   }
 
