@@ -17,6 +17,7 @@
 8. A beetle nearing the top never makes a rival ready to spend less than on an ordinary turn.
 9. Repeating one boast and one bid doesn't stall the race for hundreds of turns.
 10. What the printed rules say about the heap is what happens to it.
+11. If I follow the fly's hint about Bruno, I get his exact bid, on every turn.
 
 ## Other rules that a player would notice
 - A turn is settled in this order: the climb, the payment, the slips, the heap. So the payment can stick to a beetle on the ledge that the climber has just left.

@@ -101,8 +101,10 @@ pub fn ending(winner: Beetle) -> List<Text> {
     ]
     :bruno => [
       "BRUNO WINS. \"Smaller hill than I'm used to.\"",
-      "  A fly whispers: horn down, he's one over the loudest boast he believes.",
-      "  Horn up, he's one under his own.",
+      "  A fly whispers: horn down, he bids one over the loudest boast but his own.",
+      "  If you didn't bid your boast last turn, he takes that bid for your boast now.",
+      "  He counts no boast as more than its ball.",
+      "  Horn up, he bids one under his own boast, but never below 0.",
     ]
     :dot => [
       "DOT WINS. \"Ooh, the acoustics up here!\"",
