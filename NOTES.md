@@ -1,16 +1,10 @@
 # Notes
 
-## Open questions about the spec
-- **Is Bruno's boast of 0 the right way to end a race that drags on?** Rule 9 doesn't follow from what the rivals are ready to spend: a repeated boast and bid can catch Bruno for ever. So he stops boasting after a long standoff, or a long race (see his habits). It's the one exception to each rival boasting as usual.
-- **May the rivals break a stall before anyone has reached ledge 4?** Seeds were to keep playing the same until then, but a few go round in a circle that never gets there, such as 159586630 with a boast of 5 and a bid of 46. Rule 9 is taken to come first, so Bruno stops boasting after turn 100 wherever the beetles stand. The alternative is to let those races go on until you change your routine.
-- **What is "an equal bid"?** It's read as a bid equal to the liar's real bid, so you catch a liar by guessing what she really commits. It could also mean a bid equal to her boast.
-- **Do losing bidders pay?** The spec has one payment, so only the highest bidder pays.
-
 ## Rules that must always hold
 1. The total amount of dung never changes.
-2. The highest bidder climbs one ledge and pays what she bid. Nobody else climbs or loses dung.
+2. The highest bidder climbs one ledge and pays what she bid. Nobody else climbs, pays or loses dung.
 3. The payment sticks to the nearest beetle below. If there's nobody below, it waits at the bottom for the next straggler: the next beetle to end a later turn alone in last place, unless she won that turn's bid.
-4. I slip back a ledge when I bid under my boast and someone else bids the same as I did, and never otherwise.
+4. I slip back a ledge when I bid under my boast and someone else's bid equals my real bid, and never otherwise.
 5. Rivals never peek at my bid.
 6. A rival's tell never misleads me.
 7. The first beetle to the top wins, in about five minutes.
@@ -33,7 +27,7 @@
 - **Dot** dances on her ball exactly when she bids 5 or more. Her boast means nothing.
 - **Vesper** bids exactly her boast, except on the turn after she's passed, when she bids half of it, rounded down.
 - **Bruno** lowers his horn and bids one more than the loudest of the others' boasts, as he believes them, if he can afford that. Otherwise he bids one less than his own boast, or 0 if he boasted 0.
-- Once 50 turns in a row have ended with a beetle one ledge from the top, Bruno boasts 0, so he can't be caught. That lasts until nobody is on that ledge. From turn 101 he boasts 0 for the rest of the race. His horn means what it always does.
+- The rivals may break a stall wherever the beetles stand, as rule 9 needs. Once 50 turns in a row have ended with a beetle one ledge from the top, Bruno boasts 0, so he can't be caught. That lasts until nobody is on that ledge. From turn 101 he boasts 0 for the rest of the race, even if nobody has reached ledge 4. His horn means what it always does.
 - If your last bid differed from your last boast, Dot and Bruno ignore your new boast, and expect that bid again. They never believe a boast beyond its ball.
 - On an ordinary turn, a rival is ready to spend an eighth of her ball, rounded down, plus 1 to 3 by chance. It's never more than her ball.
 - One ledge from the top, she's ready to spend her whole ball.
