@@ -1,5 +1,8 @@
 # Notes
 
+## Open questions
+- Should `q`, `h` and `?` work at "Race again?"? They have always stood for `quit` and `help`, so they do there too, though the ticket lists only the whole words.
+
 ## Rules that must always hold
 1. The total amount of dung never changes.
 2. The highest bidder climbs one ledge and pays what she bid. Nobody else climbs, pays or loses dung.
@@ -12,6 +15,8 @@
 9. Repeating one boast and one bid doesn't stall the race for hundreds of turns.
 10. What the printed rules say about the heap is what happens to it.
 11. If I follow the fly's hint about Bruno, I get his exact bid, on every turn.
+12. The notebook agrees exactly with what I've been shown, and never gives away a sealed bid.
+13. Every race plays just as a fresh run with its seed and my amounts would, whatever raced before it and however often I read my notes.
 
 ## Other rules that a player would notice
 - A turn is settled in this order: the climb, the payment, the slips, the heap. So the payment can stick to a beetle on the ledge that the climber has just left.
@@ -23,9 +28,24 @@
 - A beetle is passed when one who was level with her, or below her, ends the turn above her. That includes being passed by slipping.
 - An answer that can't be used is asked for again. The end of the input is the same as `quit`, and both exit with 0.
 
+### The notebook
+- At any question, `notes` prints a page on Bruno, Dot and Vesper, in that order, and asks again. `notes dot` prints only hers, and likewise for the others. Case and extra spaces don't matter. Any other name can't be used.
+- A turn is entered when its bids are shown. Before the first, all that prints is that the notebook is empty.
+- A page has a row for each gesture seen, most seen first, then alphabetically. Every wording of the dance is "dances on her ball", and of the horn "lowers his horn".
+- Then come "just passed" and "not just passed", by whether she was passed on the turn before. On turn 1 of any race, nobody was. A row never seen is left out, even if it applies now.
+- "seen" counts turns. "bids" is her lowest and highest, or one number if they're equal. "under" counts bids below her boast. "topped" counts bids above all three other boasts, as spoken, mine included. "latest" gives the row's last three at most, oldest first.
+- `>` marks the passed row that applies this turn and, once I'm asked for my bid, the gesture she has just made. Between races nothing is marked. The legend prints once, last.
+
+### Racing again
+- After the winner's lines come the tally of races won, and the question "Race again?".
+- `yes` or `y` races again. `no`, `n`, `quit`, `all`, a line of digits or the end of the input stops, with exit 0. `help` and `notes` work, and anything else is asked for again. That includes an empty line, and a number with a sign.
+- Whether I stop or go on, the finished race's seed prints next. Quitting in mid-race gives that race's seed, and no tally.
+- A new race prints a blank line and its number, without the rules. Its seed is one more than the last, and 0 follows the largest.
+- Only the notebook and the tally carry over. Nothing is saved on exit.
+
 ### The rivals' habits
 - **Dot** dances on her ball exactly when she bids 5 or more. Her boast means nothing.
-- **Vesper** bids exactly her boast, except on the turn after she's passed, when she bids half of it, rounded down.
+- **Vesper** bids exactly her boast, except on the turn after she's passed, when she bids half of it, rounded down. The fly's hint says just that.
 - **Bruno** lowers his horn and bids one more than the loudest of the others' boasts, as he believes them, if he can afford that. Otherwise he bids one less than his own boast, or 0 if he boasted 0.
 - The rivals may break a stall wherever the beetles stand, as rule 9 needs. Once 50 turns in a row have ended with a beetle one ledge from the top, Bruno boasts 0, so he can't be caught. That lasts until nobody is on that ledge. From turn 101 he boasts 0 for the rest of the race, even if nobody has reached ledge 4. His horn means what it always does.
 - If your last bid differed from your last boast, Dot and Bruno ignore your new boast, and expect that bid again. They never believe a boast beyond its ball.
