@@ -369,3 +369,14 @@ test "Bruno doesn't top his own boast, or one of yours that follows a lie" with 
     expect turn.contains("lowers his horn") and poster_row(turn, "Bruno").1 == 3
   })
 }
+
+test "the fly gives Vesper's whole habit when she wins" with scenarios {
+  with_game(() => {
+    expect refereed(284, "0\n".repeat(20)).contains(
+      [
+        "VESPER WINS. \"I never doubted me.\"",
+        "  A fly whispers: she bids her boast, or half (rounded down) if just passed.\n",
+      ].join("\n")
+    )
+  })
+}

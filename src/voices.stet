@@ -112,7 +112,7 @@ pub fn ending(winner: Beetle) -> List<Text> {
     ]
     :vesper => [
       "VESPER WINS. \"I never doubted me.\"",
-      "  A fly whispers: her word is good until she's passed. Then believe half.",
+      "  A fly whispers: she bids her boast, or half (rounded down) if just passed.",
     ]
   }
 }
