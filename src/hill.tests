@@ -148,7 +148,7 @@ fn stalls(start: Hill, routine: Play, types_all: Bool, edit rng: Rng) -> Bool {
   true
 }
 
-// Seeds reach these hills too seldom for slow/routines.stet to meet them, so this starts on them.
+// Seeds reach these hills too seldom for test/routines.stet to meet them, so this starts on them.
 test "no fixed routine stalls a race, even from a lopsided hill" (seed: u64, types_all: Bool) {
   var rng = random.new(seed)
   for boast in 0..=total_dung {
