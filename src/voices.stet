@@ -92,6 +92,12 @@ pub fn gesture_line(rival: Rival, gesture: Gesture, edit rng: Rng) -> Text {
   "  {rival.beetle.title} {action}."
 }
 
+// What the notebook calls an action. Every wording of a tell has the same name.
+pub fn gesture_name(action: Text) -> Text {
+  if dances.has(action) { return "dances on her ball" }
+  if lowered_horns.has(action) { "lowers his horn" } else { action }
+}
+
 // A rival who beats you gives away her habit, so that a loss teaches something.
 pub fn ending(winner: Beetle) -> List<Text> {
   match winner {

@@ -1,0 +1,122 @@
+// The player's notebook on the rivals. It's only ever given what has been printed.
+import ./hill { Beetle, Dung, Hill, Play, Plays, total_dung }
+import ./rivals { Rival }
+import ./voices
+
+const most_latest = 3
+
+// What each rival was seen to do as she sealed her bid, in the words that were printed and in the
+// order of `Rival.all`.
+pub type Actions = [Text; 3]
+
+// What's in view as a question is asked, which decides the rows that are marked.
+pub type Scene = between_races | boasting(Hill) | bidding(Hill, Actions)
+
+// One rival's part in one turn.
+data Entry { play: Play, has_topped: Bool }
+
+// A summary of some of her turns. It's kept up as they come, so a long session costs no more room.
+type Row {
+  seen: Size = 0,
+  lowest: Dung = total_dung,
+  highest: Dung = 0,
+  under: Size = 0,
+  topped: Size = 0,
+  latest: List<Play> = [],
+}
+
+type Page {
+  by_gesture: Map<Text, Row> = Map(),
+  just_passed: Row = Row {},
+  not_just_passed: Row = Row {},
+}
+
+pub type Notebook { pages: [Page; 3] }
+
+pub fn Notebook.new() -> Notebook { Notebook { pages: [Page {}, Page {}, Page {}] } }
+
+fn entry_for(rival: Rival, plays: Plays) -> Entry {
+  play = plays.by(rival.beetle)
+  others = Beetle.all.filter(other => other != rival.beetle)
+  Entry { play, has_topped: others.all(other => play.bid > plays.by(other).boast) }
+}
+
+fn Row.add(edit self, entry: Entry) {
+  @seen += 1
+  @lowest = min(@lowest, entry.play.bid)
+  @highest = max(@highest, entry.play.bid)
+  if entry.play.is_under_boast() { @under += 1 }
+  if entry.has_topped { @topped += 1 }
+  @latest.push(entry.play)
+  if @latest.size > most_latest { _ = @latest.remove(0) }
+}
+
+fn Page.add(edit self, gesture: Text, was_passed: Bool, entry: Entry) {
+  @by_gesture.get_or_insert(gesture, Row {}).add(entry)
+  if was_passed { @just_passed.add(entry) } else { @not_just_passed.add(entry) }
+}
+
+// Enters a turn whose bids have been shown. `before` is the hill that it began with.
+pub fn Notebook.enter(edit self, before: Hill, actions: Actions, plays: Plays) {
+  for rival in Rival.all {
+    gesture = voices.gesture_name(actions[Int(rival)])
+    @pages[Int(rival)].add(gesture, before.was_passed(rival.beetle), entry_for(rival, plays))
+  }
+}
+
+fn Scene.was_passed(self, rival: Rival) -> Bool? {
+  match self {
+    :between_races => none
+    :boasting(now) | :bidding(now, _) => now.was_passed(rival.beetle)
+  }
+}
+
+fn Scene.gesture(self, rival: Rival) -> Text? {
+  match self {
+    :between_races | :boasting(_) => none
+    :bidding(_, actions) => voices.gesture_name(actions[Int(rival)])
+  }
+}
+
+fn columns(label: Str, seen: Str, bids: Str, under: Str, topped: Str, latest: Str) -> Text {
+  counts = "{seen.pad_start(5)} {bids.pad_start(6)} {under.pad_start(6)} {topped.pad_start(7)}"
+  "{label.pad_end(27)} {counts}  {latest}"
+}
+
+fn Row.line(self, name: Str, applies_now: Bool) -> Text {
+  label = if applies_now { "> {name}" } else { "  {name}" }
+  bids = if @lowest == @highest { "{@lowest}" } else { "{@lowest}-{@highest}" }
+  latest = @latest.map(play => "{play.boast}/{play.bid}").join(" ")
+  columns(label, "{@seen}", bids, "{@under}", "{@topped}", latest)
+}
+
+fn Page.is_empty(self) -> Bool { @by_gesture.is_empty() }
+
+fn Page.lines(self, rival: Rival, scene: Scene) -> List<Text> {
+  var lines: List<Text> = [
+    columns(rival.beetle.title, "seen", "bids", "under", "topped", "latest boast/bid"),
+  ]
+
+  for row in @by_gesture.entry_list().sorted_by(row => (-row.value.seen, row.key[..])) {
+    lines.push(row.value.line(row.key, scene.gesture(rival) == row.key))
+  }
+
+  if @just_passed.seen > 0 {
+    lines.push(@just_passed.line("just passed", scene.was_passed(rival) == true))
+  }
+
+  if @not_just_passed.seen > 0 {
+    lines.push(@not_just_passed.line("not just passed", scene.was_passed(rival) == false))
+  }
+
+  lines
+}
+
+pub fn Notebook.lines(self, about: [Rival], scene: Scene) -> List<Text> {
+  if @pages.all(page => page.is_empty()) {
+    return ["Your notebook is empty. It fills as bids are shown."]
+  }
+
+  about.flat_map(rival => @pages[Int(rival)].lines(rival, scene))
+    + ["under: bid under own boast. topped: bid over all other boasts. > applies now."]
+}
