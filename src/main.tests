@@ -56,7 +56,7 @@ test "each question is printed before its answer is read" with scenarios {
 
 test "a mistake or a call for help asks again, and changes nothing" with scenarios {
   with_game(() => {
-    complaint = "Type a whole number from 0 to 12, or all, help or quit.\n"
+    complaint = "Type a whole number from 0 to 12, or all, notes, help or quit.\n"
     again = "What do you boast? (0-12)\n"
     muddled = printed(1, "13\n\nhelp\n3\r\n3\n")
     expect muddled.replace(complaint + again, "").replace(prompt.rules + "\n" + again, "")
@@ -378,5 +378,77 @@ test "the fly gives Vesper's whole habit when she wins" with scenarios {
         "  A fly whispers: she bids her boast, or half (rounded down) if just passed.\n",
       ].join("\n")
     )
+  })
+}
+
+const legend = "under: bid under own boast. topped: bid over all other boasts. > applies now."
+
+// What was printed in reply to each line that was typed, leaving out the questions.
+fn replies(output: Str) -> List<Text> {
+  var found = List<Text>()
+  for line in output.lines() {
+    if line.contains("? (") {
+      found.push("")
+    } else if edit found.last() is some(reply) {
+      reply.add(if reply.is_empty() { line } else { "\n{line}" })
+    }
+  }
+
+  found
+}
+
+test "the notebook is empty until bids are shown, and then has a page on each rival"
+    with scenarios {
+  with_game(() => {
+    output = printed(4, "notes\n3\nnotes dot\n3\nnotes\n4\nnotes vesper\nquit\n")
+    expect output.contains(`Type a number or "all". You can also type "notes", "help" or "quit".`)
+
+    told = replies(output)
+    expect told[each(0, 2)] == "Your notebook is empty. It fills as bids are shown."
+    expect told[4] == """
+      Bruno                        seen   bids  under  topped  latest boast/bid
+        squints at the summit         1      2      1       0  3/2
+        not just passed               1      2      1       0  3/2
+      Dot                          seen   bids  under  topped  latest boast/bid
+        dances on her ball            1      5      0       1  4/5
+      > not just passed               1      5      0       1  4/5
+      Vesper                       seen   bids  under  topped  latest boast/bid
+        shoos a fly                   1      2      0       0  2/2
+        not just passed               1      2      0       0  2/2
+      {legend}
+      """
+    expect told[6] == """
+      Vesper                       seen   bids  under  topped  latest boast/bid
+        shoos a fly                   1      2      0       0  2/2
+        not just passed               1      2      0       0  2/2
+      {legend}
+      """
+  })
+}
+
+test "a rival's page marks her gesture once you're asked for your bid" with scenarios {
+  with_game(() => {
+    told = replies(printed(20, "0\n".repeat(10) + "notes dot\n2\n NOTES  Bruno \nnotes you\n2\n"))
+    expect told[10] == """
+      Dot                          seen   bids  under  topped  latest boast/bid
+        dances on her ball            2      6      0       2  4/6 4/6
+        hums                          1      2      1       0  4/2
+        snorts                        1      2      1       0  3/2
+        squints at the summit         1      0      1       0  1/0
+        just passed                   2    2-6      1       1  3/2 4/6
+      > not just passed               3    0-6      2       1  1/0 4/6 4/2
+      {legend}
+      """
+    expect told[12] == """
+      Bruno                        seen   bids  under  topped  latest boast/bid
+        lowers his horn               2      5      0       2  2/5 4/5
+      > pats down a loose crumb       1      3      1       0  4/3
+        shoos a fly                   1      2      1       0  3/2
+        snorts                        1      2      1       0  3/2
+        just passed                   2    3-5      1       1  2/5 4/3
+      > not just passed               3    2-5      2       1  3/2 4/5 3/2
+      {legend}
+      """
+    expect told[13] == "Type a whole number from 0 to 18, or all, notes, help or quit."
   })
 }

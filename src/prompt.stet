@@ -1,6 +1,8 @@
 // Asks the player for an amount, a whole line at a time.
 import io
 import ./hill { Dung, summit }
+import ./notebook { Notebook, Scene }
+import ./rivals { Rival }
 
 // The player quit, or the input ended.
 pub data Left {}
@@ -16,10 +18,31 @@ pub const rules = """
     * A tie goes to the loudest boast that was kept, then to the lower beetle,
       then to whoever boasted first.
   Your rivals seal their bids before you make yours, and they all have habits.
-  Type a number or "all". You can also type "help" or "quit".
+  Type a number or "all". You can also type "notes", "help" or "quit".
   """
 
-type Answer = amount(Dung) | help | quit | unusable
+// What can be typed at any question.
+type Command = notes(about: List<Rival>) | help | quit
+
+fn command_in(typed: Str) -> Command? {
+  match typed.words().list()[..] {
+    ["notes"] => :notes(copy Rival.all[..])
+    ["notes", name] => :notes([try Rival.from_name(name)])
+    ["help" | "h" | "?"] => :help
+    ["quit" | "q"] => :quit
+    else => none
+  }
+}
+
+fn obey(command: Command, notes: Notebook, scene: Scene) {
+  match command {
+    :notes(about) => Console.print(notes.lines(about, scene).join("\n"))
+    :help => Console.print(rules)
+    :quit => fail Left {}
+  }
+}
+
+type Answer = amount(Dung) | command(Command) | unusable
 
 spec fn spells(line: [u8], ball: Dung, amount: Int) -> Bool {
   word = line.trim().lower_ascii().utf8_lossy()
@@ -34,16 +57,9 @@ fn understand(line: [u8], ball: Dung, limit: Dung) -> Answer {
   claim every amount in 0..=limit { (result == :amount(amount)) == spells(line, ball, amount) }
 
   word = line.trim().lower_ascii().utf8_lossy()
-  match word {
-    "all" => :amount(ball)
-    "help" | "h" | "?" => :help
-    "quit" | "q" => :quit
-    else => if word.to_int() is some(number) and 0 <= number <= limit {
-      :amount(number)
-    } else {
-      :unusable
-    }
-  }
+  if word == "all" { return :amount(ball) }
+  if word.to_int() is some(number) and 0 <= number <= limit { return :amount(number) }
+  if command_in(word) is some(command) { :command(command) } else { :unusable }
 }
 
 spec fn has_given_amount(ball: Dung, limit: Dung) -> Bool {
@@ -52,7 +68,14 @@ spec fn has_given_amount(ball: Dung, limit: Dung) -> Bool {
 }
 
 // Asks until it gets a number from 0 to `limit`, or `all`, which stands for `ball`.
-pub fn ask_amount(edit input: io.Reader, question: Str, ball: Dung, limit: Dung) -> Dung {
+pub fn ask_amount(
+  edit input: io.Reader,
+  question: Str,
+  ball: Dung,
+  limit: Dung,
+  notes: Notebook,
+  scene: Scene,
+) -> Dung {
   require ball <= limit
   claim if succeeds { result <= limit }
   claim if succeeds {
@@ -69,9 +92,9 @@ pub fn ask_amount(edit input: io.Reader, question: Str, ball: Dung, limit: Dung)
     line = input.read_line() else fail Left {}
     match understand(line, ball, limit) {
       :amount(amount) => return amount
-      :help => Console.print(rules)
-      :quit => fail Left {}
-      :unusable => Console.print("Type a whole number from 0 to {limit}, or all, help or quit.")
+      :command(command) => obey(command, notes, scene)
+      :unusable =>
+        Console.print("Type a whole number from 0 to {limit}, or all, notes, help or quit.")
     }
   }
 }
@@ -90,3 +113,6 @@ expect understand("ALL", 0, 1) == :amount(0)
 expect understand("1", 0, 1) == :amount(1)
 expect understand(each("13", "-1", "", "2.5", "three", "99999999999999999999"), 12, 12) == :unusable
 expect understand([0xff], 12, 12) == :unusable
+expect understand(each("notes", " Notes\t"), 12, 12) == :command(:notes([:bruno, :dot, :vesper]))
+expect understand(" NOTES  Vesper ", 12, 12) == :command(:notes([:vesper]))
+expect understand(each("notes you", "notes d", "notes dot bruno", "notesdot"), 12, 12) == :unusable

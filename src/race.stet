@@ -3,9 +3,10 @@ import colors { ColorSupport }
 import io
 import random { Rng }
 import ./hill { Beetle, Dung, Hill, Play }
+import ./notebook { Actions, Notebook }
 import ./poster
 import ./prompt
-import ./rivals { Rival }
+import ./rivals { Rival, Sealed }
 import ./story
 import ./voices
 
@@ -31,7 +32,7 @@ fn print_lines(lines: [Text]) {
   for line in lines { Console.print(line) }
 }
 
-fn ask_boast(edit input: io.Reader, now: Hill) -> Dung {
+fn ask_boast(edit input: io.Reader, now: Hill, notes: Notebook) -> Dung {
   // You may boast up to your ball, or 1 if it's empty.
   claim if succeeds {
     last prompt.ask_amount(_, _, now.ball(:you), max(now.ball(:you), 1)) returned typed
@@ -40,10 +41,11 @@ fn ask_boast(edit input: io.Reader, now: Hill) -> Dung {
 
   claim prompt.ask_amount.calls.size <= 1
 
-  prompt.ask_amount(edit input, "What do you boast?", now.ball(:you), now.boast_limit(:you))
+  limit = now.boast_limit(:you)
+  prompt.ask_amount(edit input, "What do you boast?", now.ball(:you), limit, notes, :boasting(now))
 }
 
-fn ask_bid(edit input: io.Reader, now: Hill, boast: Dung) -> Dung {
+fn ask_bid(edit input: io.Reader, now: Hill, boast: Dung, notes: Notebook, seen: Actions) -> Dung {
   claim if succeeds { result <= now.ball(:you) }
   claim if succeeds {
     last prompt.ask_amount(_, _, now.ball(:you), now.ball(:you)) returned typed and result == typed
@@ -52,10 +54,21 @@ fn ask_bid(edit input: io.Reader, now: Hill, boast: Dung) -> Dung {
   claim prompt.ask_amount.calls.size <= 1
 
   question = "You boasted {boast}. What do you really bid?"
-  prompt.ask_amount(edit input, question, now.ball(:you), now.ball(:you))
+  ball = now.ball(:you)
+  prompt.ask_amount(edit input, question, ball, ball, notes, :bidding(now, seen))
 }
 
-fn Race.play_turn(edit self, edit input: io.Reader) {
+fn show_gestures(bids: Sealed, edit wording: Rng) -> Actions {
+  var actions: Actions = ["", "", ""]
+  for rival in Rival.all {
+    actions[Int(rival)] = voices.action_for(bids.gesture(rival), edit wording)
+    Console.print(voices.gesture_line(rival, actions[Int(rival)]))
+  }
+
+  actions
+}
+
+fn Race.play_turn(edit self, edit input: io.Reader, edit notes: Notebook) {
   require @hill.winner() is none
 
   // Rivals never peek: they seal their bids once, before you're asked for yours, and the turn is
@@ -118,18 +131,17 @@ fn Race.play_turn(edit self, edit input: io.Reader) {
     Console.print(voices.boast_line(before, rival, boasts.by(rival), @first_cue + @turn))
   }
 
-  boast = ask_boast(edit input, before)
+  boast = ask_boast(edit input, before, notes)
   bids = rivals.seal(before, boasts, boast, @your_last, edit @decisions)
-  for rival in Rival.all {
-    Console.print(voices.gesture_line(rival, bids.gesture(rival), edit @wording))
-  }
+  actions = show_gestures(bids, edit @wording)
 
-  plays = bids.reveal(ask_bid(edit input, before, boast))
+  plays = bids.reveal(ask_bid(edit input, before, boast, notes, actions))
   outcome = before.settle(plays)
   Console.print("")
   print_lines(poster.lines(plays, @support))
   print_lines(story.turn_lines(before, plays, outcome))
 
+  notes.enter(before, actions, plays)
   @hill = outcome.hill
   @your_last = plays.by(:you)
   @turn += 1
@@ -142,7 +154,7 @@ fn print_finish(now: Hill, winner: Beetle) {
   print_lines(voices.ending(winner))
 }
 
-pub fn Race.play(edit self, edit input: io.Reader) {
+pub fn Race.play(edit self, edit input: io.Reader, edit notes: Notebook) {
   // The race stops as soon as a beetle is at the top, and she is named as the winner.
   claim before Race.play_turn(race, _) { race.hill.winner() is none }
   claim before print_finish(now, winner) { now.ledge(winner) == hill.summit }
@@ -191,6 +203,6 @@ pub fn Race.play(edit self, edit input: io.Reader) {
     }
 
     if @hill.winner() is some(winner) { return print_finish(@hill, winner) }
-    @play_turn(edit input)
+    @play_turn(edit input, edit notes)
   }
 }

@@ -100,7 +100,7 @@ fn Referee.hear_answer(edit self, question: Str, limit: Int) -> Int {
     answer = @answers.pop() else panic("the answers ran out before anyone won")
     amount = if answer == "all" { @beetles[you].ball } else { number(answer) }
     if amount <= limit { return amount }
-    @expect_line("Type a whole number from 0 to {limit}, or all, help or quit.")
+    @expect_line("Type a whole number from 0 to {limit}, or all, notes, help or quit.")
   }
 }
 

@@ -82,15 +82,15 @@ pub fn boast_line(now: Hill, rival: Rival, boast: Dung, cue: Int) -> Text {
   "  {rival.beetle.title.pad_end(6)} boasts {"{boast}.".pad_end(3)} \"{taunt}\""
 }
 
-pub fn gesture_line(rival: Rival, gesture: Gesture, edit rng: Rng) -> Text {
-  action = match gesture {
+pub fn action_for(gesture: Gesture, edit rng: Rng) -> Text {
+  match gesture {
     :dance => pick(dances, edit rng)
     :lowered_horn => pick(lowered_horns, edit rng)
     :fidget => pick(fidgets, edit rng)
   }
-
-  "  {rival.beetle.title} {action}."
 }
+
+pub fn gesture_line(rival: Rival, action: Str) -> Text { "  {rival.beetle.title} {action}." }
 
 // What the notebook calls an action. Every wording of a tell has the same name.
 pub fn gesture_name(action: Text) -> Text {

@@ -3,7 +3,7 @@ import ./helpers { hill_after }
 test "a tell's words appear for that gesture and no other" {
   var rng = random.new(each(0..50))
   gesture = each(Gesture.all)
-  line = gesture_line(each(Rival.all), gesture, edit rng)
+  line = gesture_line(each(Rival.all), action_for(gesture, edit rng))
   expect line.contains("dances on her ball") == (gesture == :dance)
   expect line.contains("lowers his horn") == (gesture == :lowered_horn)
 }
