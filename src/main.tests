@@ -452,3 +452,44 @@ test "a rival's page marks her gesture once you're asked for your bid" with scen
     expect told[13] == "Type a whole number from 0 to 18, or all, notes, help or quit."
   })
 }
+
+// Puts a request for notes before about one line in three.
+fn with_notes(input: Str, seed: Int) -> Text {
+  var rng = random.new(seed)
+  requests = ["notes", "notes Bruno", "notes Dot", "notes Vesper"]
+  input.lines()
+    .map(line => {
+      if rng.below(3) == 0 { "{requests[rng.below(4)]}\n{line}\n" } else { "{line}\n" }
+    })
+    .join("")
+}
+
+test "a referee agrees with every page of the notebook" (seed: u32, answers: u16, reads: u16)
+    with scenarios {
+  with_game(() => {
+    _ = refereed(seed, with_notes(varied_answers(answers), reads))
+  })
+}
+
+// Leaves out each printing of the notebook, and the question that's asked again after it.
+fn without_notes(output: Str) -> Text {
+  var kept = List<Text>(), is_reading = false
+  for line in output.lines() {
+    if line.ends_with("latest boast/bid") or line.starts_with("Your notebook") { is_reading = true }
+    if not is_reading { kept.push("{line}\n") }
+    if line.contains("? (") { is_reading = false }
+  }
+
+  kept.join("")
+}
+
+test "reading the notebook changes nothing else that's printed" (
+  seed: u32,
+  answers: u16,
+  reads: u16,
+) with scenarios {
+  with_game(() => {
+    input = varied_answers(answers)
+    expect without_notes(printed(seed, with_notes(input, reads))) == printed(seed, input)
+  })
+}

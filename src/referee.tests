@@ -5,6 +5,9 @@
 // For the heap it goes by the rules that the game printed, and for Bruno's bid by the fly's hint.
 // It applies a condition only if the player is told of it, so the game fails here if it does more
 // than it says, or less.
+//
+// It also keeps every turn that it was shown, and works out the notebook afresh from those whenever
+// the player asks for it.
 
 type Beetle {
   name: Text,
@@ -24,6 +27,12 @@ const vesper = 2
 const you = 3
 const seats: List<Int> = [bruno, dot, vesper, you]
 
+// A rival as she was when her bid was shown, and the loudest boast that the other three had spoken.
+type Sighting { her: Beetle, loudest_other: Int }
+
+// The question that's being asked.
+type Question = boast | bid
+
 type Referee {
   unread: List<Text>,   // the lines that were printed, with the next one last
   answers: List<Text>,  // the lines that were typed, with the next one last
@@ -34,6 +43,7 @@ type Referee {
   turns: Int = 0,         // how many have been played
   standoff: Int = 0,      // how many turns in a row have ended with a beetle on ledge 4
   surprise: Int? = none,  // your last bid, if it wasn't what you boasted
+  sightings: List<Sighting> = [],
 }
 
 fn Referee.next_line(edit self) -> Text { @unread.pop() else panic("the output ended too soon") }
@@ -93,11 +103,71 @@ fn Referee.hear_boasts(edit self) {
   }
 }
 
-// Returns the first of your answers that's allowed.
-fn Referee.hear_answer(edit self, question: Str, limit: Int) -> Int {
+fn Beetle.gesture_row(self) -> Text {
+  if @dances() { return "dances on her ball" }
+  if @lowers_horn() { return "lowers his horn" }
+  @gesture.trim().trim_prefix("{@name} ").trim_suffix(".")
+}
+
+fn Beetle.passed_row(self) -> Text {
+  if @was_passed { "just passed" } else { "not just passed" }
+}
+
+fn Referee.check_row(edit self, name: Str, turns: [Sighting], is_marked: Bool) {
+  bids = turns.map(turn => turn.her.bid).sorted()
+  ends = [bids[0], bids[bids.size - 1]]
+  range = if ends[0] == ends[1] { "{ends[0]}" } else { "{ends[0]}-{ends[1]}" }
+  under = turns.count(turn => turn.her.bid < turn.her.boast)
+  topped = turns.count(turn => turn.her.bid > turn.loudest_other)
+  latest = turns.last_items(3).map(turn => "{turn.her.boast}/{turn.her.bid}").join(" ")
+  mark = if is_marked { ">" } else { "" }
+  expect words(@next_line())
+    == words("{mark} {name} {turns.size} {range} {under} {topped} {latest}")
+}
+
+fn Referee.check_page(edit self, now: Beetle, asked: Question) {
+  expect words(@next_line()).join(" ") == "{now.name} seen bids under topped latest boast/bid"
+
+  hers = @sightings.filter(turn => turn.her.name == now.name)
+  made = hers.map(turn => turn.her.gesture_row())
+  alphabetical = Set.of(made).keys().sorted()
+  for name in alphabetical.sorted_by(gesture => -made.count(other => other == gesture)) {
+    turns = hers.filter(turn => turn.her.gesture_row() == name)
+    @check_row(name, turns, asked == :bid and now.gesture_row() == name)
+  }
+
+  for name in ["just passed", "not just passed"] {
+    turns = hers.filter(turn => turn.her.passed_row() == name)
+    if not turns.is_empty() { @check_row(name, turns, now.passed_row() == name) }
+  }
+}
+
+fn Referee.check_notes(edit self, request: Str, asked: Question) {
+  if @sightings.is_empty() {
+    return @expect_line("Your notebook is empty. It fills as bids are shown.")
+  }
+
+  for rival in copy @beetles[..you] {
+    if request == "notes" or request == "notes {rival.name}" { @check_page(rival, asked) }
+  }
+
+  @expect_line("under: bid under own boast. topped: bid over all other boasts. > applies now.")
+}
+
+// Returns the first of your answers that isn't a request for notes.
+fn Referee.hear_reply(edit self, question: Str, asked: Question) -> Text {
   loop {
-    @expect_line("{question} (0-{limit})")
+    @expect_line(question)
     answer = @answers.pop() else panic("the answers ran out before anyone won")
+    if not answer.starts_with("notes") { return answer }
+    @check_notes(answer, asked)
+  }
+}
+
+// Returns the first of your answers that's allowed.
+fn Referee.hear_answer(edit self, question: Str, asked: Question, limit: Int) -> Int {
+  loop {
+    answer = @hear_reply("{question} (0-{limit})", asked)
     amount = if answer == "all" { @beetles[you].ball } else { number(answer) }
     if amount <= limit { return amount }
     @expect_line("Type a whole number from 0 to {limit}, or all, notes, help or quit.")
@@ -128,6 +198,14 @@ fn Referee.read_poster(edit self) {
   for seat, beetle in @beetles {
     bluff = if beetle.bid < beetle.boast { "bluff" } else { "" }
     expect stamps[seat] == if @catchers(seat).is_empty() { bluff } else { "CAUGHT" }
+  }
+}
+
+fn Referee.keep_sightings(edit self) {
+  for seat in [bruno, dot, vesper] {
+    others = seats.filter(other => other != seat).map(other => @beetles[other].boast)
+    loudest_other = others.max() else panic("there are three others")
+    @sightings.push(Sighting { her: @beetles[seat], loudest_other })
   }
 }
 
@@ -253,12 +331,13 @@ fn Referee.follow_turn(edit self) {
   @check_hill()
   @hear_boasts()
   ball = @beetles[you].ball
-  boast = @hear_answer("What do you boast?", max(ball, 1))
+  boast = @hear_answer("What do you boast?", :boast, max(ball, 1))
   @watch_gestures()
-  bid = @hear_answer("You boasted {boast}. What do you really bid?", ball)
+  bid = @hear_answer("You boasted {boast}. What do you really bid?", :bid, ball)
   @beetles[you] = Beetle { ..@beetles[you], boast, bid }
   @expect_line("")
   @read_poster()
+  @keep_sightings()
 
   @check_dot()
   @check_vesper()
@@ -278,13 +357,14 @@ fn Referee.follow_turn(edit self) {
   @surprise = if bid == boast { none } else { bid }
 }
 
-// Checks a race from its first turn to its winner. Each line of the input is a number or "all".
-// The hint is given, since it's only printed after a race that Bruno wins.
+// Checks a race from its first turn to its winner. Each line of the input is a number, "all",
+// "notes", or "notes" and a rival's name with its capital. The hint is given, since it's only
+// printed after a race that Bruno wins.
 pub fn check_race(input: Str, output: Str, hint: Str) {
   start = output.find_bytes("Turn 1\n") else panic("the race never began")
   var referee = Referee {
     unread: output[start..].lines().map(line => Text(line)).reversed(),
-    answers: words(input).reversed(),
+    answers: input.lines().map(line => Text(line)).reversed(),
     rules: words(output[..start]).join(" "),
     hint: words(hint).join(" "),
     beetles: ["Bruno", "Dot", "Vesper", "You"].map(name => Beetle { name }),
