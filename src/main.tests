@@ -351,12 +351,14 @@ test "Bruno tops a bid that nobody boasted, and the fly says so when he wins" wi
     turn = printed_turn(output, 4)
     expect ["Bruno", "Dot", "Vesper", "You"].map(name => poster_row(turn, name).0) == [2, 3, 2, 0]
     expect turn.contains("lowers his horn") and poster_row(turn, "Bruno").1 == 5
-    expect output.lines().last_items(6).map(line => Text(line)) == [
+    expect output.lines().last_items(8).map(line => Text(line)) == [
       "BRUNO WINS. \"Smaller hill than I'm used to.\"",
       "  A fly whispers: horn down, he bids one over the loudest boast but his own.",
       "  If you didn't bid your boast last turn, he takes that bid for your boast now.",
       "  He counts no boast as more than its ball.",
       "  Horn up, he bids one under his own boast, but never below 0.",
+      "Races won: Bruno 1, Dot 0, Vesper 0, you 0.",
+      "Race again? (yes or no)",
       "To run this race again, use --seed 35",
     ]
   })
@@ -491,5 +493,111 @@ test "reading the notebook changes nothing else that's printed" (
   with_game(() => {
     input = varied_answers(answers)
     expect without_notes(printed(seed, with_notes(input, reads))) == printed(seed, input)
+  })
+}
+
+const race_again = "Race again? (yes or no)\n"
+
+test "after a race, help and notes work, and other words are asked for again" with scenarios {
+  with_game(() => {
+    output = printed(284, "0\n".repeat(20) + "maybe\nhelp\nnotes vesper\nno\n")
+    expect output.contains("passed.\nRaces won: Bruno 0, Dot 0, Vesper 1, you 0.\n{race_again}")
+    expect replies(output)[20..] == [
+      "Type yes, no, notes, help or quit.",
+      prompt.rules,
+      """
+        Vesper                       seen   bids  under  topped  latest boast/bid
+          shoos a fly                   3    1-3      2       0  3/1 3/3 6/3
+          sniffs the wind               2      3      1       1  3/3 7/3
+          cleans an antenna             1     10      0       1  10/10
+          counts legs, and gets six     1      3      0       0  3/3
+          hums                          1      4      0       1  4/4
+          pats down a loose crumb       1      2      0       0  2/2
+          snorts                        1      3      0       0  3/3
+          just passed                   3    1-3      3       0  3/1 7/3 6/3
+          not just passed               7   2-10      0       3  4/4 3/3 10/10
+        {legend}
+        """,
+      "To run this race again, use --seed 284",
+    ]
+  })
+}
+
+test "no, quit, an amount or the end of the input stops after a race" with scenarios {
+  with_game(() => {
+    stop = each("", "no\nyes\n", "n\nyes\n", "quit\nyes\n", "q\nyes\n", "all\nyes\n", "3\nyes\n")
+    expect printed(271, "0\n".repeat(20) + stop).ends_with(
+      "below 0.\nRaces won: Bruno 1, Dot 0, Vesper 0, you 0.\n{race_again}"
+        + "To run this race again, use --seed 271\n"
+    )
+  })
+}
+
+test "the next race has the next seed and the same notebook, and no rules" with scenarios {
+  with_game(() => {
+    output = printed(36, "0\n".repeat(20) + "y\nnotes dot\n0\nnotes\n0\nquit\n")
+    expect output.contains(
+      "Races won: Bruno 0, Dot 1, Vesper 0, you 0.\n{race_again}"
+        + "To run this race again, use --seed 36\n\nRace 2\n\nTurn 1\n"
+    )
+
+    told = replies(output)
+    expect told[21] == """
+      Dot                          seen   bids  under  topped  latest boast/bid
+        shoos a fly                   3    1-3      2       0  4/1 3/2 3/3
+        hums                          2      3      0       0  1/3 3/3
+        squints at the summit         2    0-3      2       1  1/0 4/3
+        counts legs, and gets six     1      3      0       0  1/3
+        dances on her ball            1      5      0       1  1/5
+        pats down a loose crumb       1      3      0       0  2/3
+        just passed                   2    0-2      2       0  3/2 1/0
+      > not just passed               8    1-5      2       2  1/3 3/3 3/3
+      {legend}
+      """
+    expect told[23].lines().filter(line => line.starts_with(">")).join("\n") == """
+      > snorts                        1      1      1       0  2/1
+      > not just passed               7    1-5      5       3  4/5 2/5 3/2
+      > dances on her ball            1      5      0       1  1/5
+      > not just passed               8    1-5      2       2  1/3 3/3 3/3
+      > snorts                        2    3-4      0       1  3/3 4/4
+      > not just passed               8    1-4      0       1  1/1 4/4 4/4
+      """
+    expect told[25] == "You roll your ball off home.\nTo run this race again, use --seed 37"
+  })
+}
+
+test "your win is tallied, and the notebook goes on filling in the next race" with scenarios {
+  with_game(() => {
+    bids = [0, 0, 0, 0, 2, 1, 3, 0, 3, 2, 1, 2, 6].map(bid => "1\n{bid}\n").join("")
+    output = printed(161, bids + "YES\n0\n0\nnotes bruno\n")
+    expect output.contains("Races won: Bruno 0, Dot 0, Vesper 0, you 1.\n")
+    expect replies(output)[29..] == [
+      """
+        Bruno                        seen   bids  under  topped  latest boast/bid
+          lowers his horn               8    2-5      1       8  4/2 2/5 4/4
+          snorts                        2    1-2      2       0  2/1 3/2
+          counts legs, and gets six     1      1      1       0  2/1
+          hums                          1      1      1       0  2/1
+          pats down a loose crumb       1      2      1       0  3/2
+          sniffs the wind               1      1      1       0  2/1
+          just passed                   6    2-5      2       4  3/2 2/3 2/5
+        > not just passed               8    1-4      5       4  2/1 4/2 4/4
+        {legend}
+        """,
+      "You roll your ball off home.\nTo run this race again, use --seed 162",
+    ]
+  })
+}
+
+test "0 follows the largest seed, and the tally adds up" with scenarios {
+  with_game(() => {
+    input = "0\n".repeat(30) + "yes\n" + "0\n".repeat(40) + "all\nyes\n"
+    ended = run_command("--seed 18446744073709551615", input: input)
+    expect ended.exit_code == 0
+    expect ended.stdout.contains("use --seed 18446744073709551615\n\nRace 2\n")
+    expect ended.stdout.ends_with(
+      "Races won: Bruno 1, Dot 0, Vesper 1, you 0.\n{race_again}"
+        + "To run this race again, use --seed 0\n"
+    )
   })
 }

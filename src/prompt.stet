@@ -1,4 +1,4 @@
-// Asks the player for an amount, a whole line at a time.
+// Asks the player for an amount, or whether to race again, a whole line at a time.
 import io
 import ./hill { Dung, summit }
 import ./notebook { Notebook, Scene }
@@ -99,6 +99,34 @@ pub fn ask_amount(
   }
 }
 
+type Decision = race_again | stop | command(Command) | unusable
+
+fn understand_decision(line: [u8]) -> Decision {
+  word = line.trim().lower_ascii().utf8_lossy()
+  if word is "yes" | "y" { return :race_again }
+  if word is "no" | "n" { return :stop }
+
+  // Piped races are given more amounts than they need, and still have to end.
+  if word == "all" or (not word.is_empty() and word.bytes.all(byte => byte.is_digit())) {
+    return :stop
+  }
+
+  if command_in(word) is some(command) { :command(command) } else { :unusable }
+}
+
+pub fn ask_to_race_again(edit input: io.Reader, notes: Notebook) -> Bool {
+  loop {
+    Console.print("Race again? (yes or no)")
+    line = input.read_line() else return false
+    match understand_decision(line) {
+      :race_again => return true
+      :stop => return false
+      :command(command) => obey(command, notes, :between_races) catch Left(_) { return false }
+      :unusable => Console.print("Type yes, no, notes, help or quit.")
+    }
+  }
+}
+
 test "every amount can be typed, and is refused only above the limit" {
   for limit in 0..=48 {
     for amount in 0..=48 {
@@ -116,3 +144,10 @@ expect understand([0xff], 12, 12) == :unusable
 expect understand(each("notes", " Notes\t"), 12, 12) == :command(:notes([:bruno, :dot, :vesper]))
 expect understand(" NOTES  Vesper ", 12, 12) == :command(:notes([:vesper]))
 expect understand(each("notes you", "notes d", "notes dot bruno", "notesdot"), 12, 12) == :unusable
+
+expect understand_decision(each("yes", "y", " YES ")) == :race_again
+expect understand_decision(each("no", "N", "All", "0", " 007 ", "99999999999999999999")) == :stop
+
+expect understand_decision(
+  each("", " ", "maybe", "yes please", "-1", "+3", "2.5", "1 2", "notes you")
+) == :unusable

@@ -154,7 +154,8 @@ fn print_finish(now: Hill, winner: Beetle) {
   print_lines(voices.ending(winner))
 }
 
-pub fn Race.play(edit self, edit input: io.Reader, edit notes: Notebook) {
+// Returns the winner.
+pub fn Race.play(edit self, edit input: io.Reader, edit notes: Notebook) -> Beetle {
   // The race stops as soon as a beetle is at the top, and she is named as the winner.
   claim before Race.play_turn(race, _) { race.hill.winner() is none }
   claim before print_finish(now, winner) { now.ledge(winner) == hill.summit }
@@ -202,7 +203,11 @@ pub fn Race.play(edit self, edit input: io.Reader, edit notes: Notebook) {
         and @your_last == plays.by(:you)
     }
 
-    if @hill.winner() is some(winner) { return print_finish(@hill, winner) }
+    if @hill.winner() is some(winner) {
+      print_finish(@hill, winner)
+      return winner
+    }
+
     @play_turn(edit input, edit notes)
   }
 }

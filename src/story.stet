@@ -29,7 +29,7 @@ fn does(beetle: Beetle, verb: Str) -> Text {
   if beetle == :you { "You {verb}" } else { "{beetle.title} {verb}s" }
 }
 
-fn object(beetle: Beetle) -> Str {
+pub fn object(beetle: Beetle) -> Str {
   if beetle == :you { "you" } else { beetle.title }
 }
 

@@ -1,0 +1,24 @@
+// Counts the races that each beetle has won.
+import ./hill { Beetle, speaking_order }
+import ./story
+
+pub type Tally { wins: [Size; 4] }
+
+pub fn Tally.new() -> Tally { Tally { wins: [0; 4] } }
+
+pub fn Tally.won_by(self, beetle: Beetle) -> Size { @wins[Int(beetle)] }
+
+pub fn Tally.races(self) -> Int { @wins.sum() }
+
+pub fn Tally.add(edit self, winner: Beetle) { @wins[Int(winner)] += 1 }
+
+pub fn Tally.line(self) -> Text {
+  counts = speaking_order.map(beetle => "{story.object(beetle)} {@won_by(beetle)}")
+  "Races won: {counts.join(", ")}."
+}
+
+test "the tally lists each beetle's wins, in the order of boasting" {
+  var tally = Tally.new()
+  for winner in [Beetle.dot, :you, :dot, :vesper, :you, :dot] { tally.add(winner) }
+  expect tally.line() == "Races won: Bruno 0, Dot 3, Vesper 1, you 2." and tally.races() == 6
+}
