@@ -200,7 +200,7 @@ fn is_won_within(turns: Int, seed: Int, boast: Int, bid: Int) -> Bool {
       expect becomes_true(1s, () => game.stdout().size > seen)
       output = game.stdout()
       if output.contains(" WIN") {
-        referee.check_race(typed.join(""), output, bruno_hint)
+        referee.check_races(typed.join(""), output, bruno_hint)
         return true
       }
 
@@ -255,7 +255,7 @@ test "a race that's only slow is hurried too, and ends on turn 107" with scenari
 
 fn refereed(seed: Int, input: Str) -> Text {
   output = printed(seed, input)
-  referee.check_race(input, output, bruno_hint)
+  referee.check_races(input, output, bruno_hint)
   output
 }
 
@@ -599,5 +599,38 @@ test "0 follows the largest seed, and the tally adds up" with scenarios {
       "Races won: Bruno 1, Dot 0, Vesper 1, you 0.\n{race_again}"
         + "To run this race again, use --seed 0\n"
     )
+  })
+}
+
+// The answers for three races in a row, and what fresh runs with those seeds and answers print.
+fn three_fresh_runs(first_seed: Int, answers: Int) -> (Text, List<Text>) {
+  var inputs = List<Text>(), outputs = List<Text>()
+  for race in 0..3 {
+    offered = varied_answers(answers + race)
+    output = printed(first_seed + race, offered)
+    inputs.push(offered.lines()[..output.count("? (0-")].join("\n"))
+    outputs.push(output)
+  }
+
+  (inputs.join("\nyes\n") + "\nall\n", outputs)
+}
+
+// Each race that was printed, from its first turn to its seed, without its tally.
+fn races_in(output: Str) -> List<Text> {
+  output.split_text("\nTurn 1\n").list()[1..].map(race => {
+    (played, _) = race.cut_text("\n\nRace ")
+    played.lines().filter(line => not line.starts_with("Races won")).join("\n")
+  })
+}
+
+test "each race prints as a fresh run does, whatever came before it or was read in it" (
+  seed: u32,
+  answers: u16,
+  reads: u16,
+) with scenarios {
+  with_game(() => {
+    (input, fresh) = three_fresh_runs(seed, answers)
+    output = refereed(seed, with_notes(input, reads))
+    expect races_in(without_notes(output)) == fresh.flat_map(run => races_in(run))
   })
 }

@@ -1,4 +1,4 @@
-// A referee, who follows a race from what was typed and checks each line that was printed. It only
+// A referee, who follows races from what was typed and checks each line that was printed. It only
 // takes the rivals' boasts and bids from the output, and works out the rest by the rules in
 // README.md and NOTES.md. It imports nothing from the game, so that it can't share a mistake.
 //
@@ -31,19 +31,20 @@ const seats: List<Int> = [bruno, dot, vesper, you]
 type Sighting { her: Beetle, loudest_other: Int }
 
 // The question that's being asked.
-type Question = boast | bid
+type Question = boast | bid | race_again
 
 type Referee {
   unread: List<Text>,   // the lines that were printed, with the next one last
   answers: List<Text>,  // the lines that were typed, with the next one last
   rules: Text,          // what was printed before the first turn, as one line
   hint: Text,           // what the fly whispers about Bruno, as one line
-  beetles: List<Beetle>,
+  beetles: List<Beetle> = [],
   heap: Int = 0,
   turns: Int = 0,         // how many have been played
   standoff: Int = 0,      // how many turns in a row have ended with a beetle on ledge 4
   surprise: Int? = none,  // your last bid, if it wasn't what you boasted
   sightings: List<Sighting> = [],
+  winners: List<Text> = [],
 }
 
 fn Referee.next_line(edit self) -> Text { @unread.pop() else panic("the output ended too soon") }
@@ -138,7 +139,9 @@ fn Referee.check_page(edit self, now: Beetle, asked: Question) {
 
   for name in ["just passed", "not just passed"] {
     turns = hers.filter(turn => turn.her.passed_row() == name)
-    if not turns.is_empty() { @check_row(name, turns, now.passed_row() == name) }
+    if not turns.is_empty() {
+      @check_row(name, turns, asked != :race_again and now.passed_row() == name)
+    }
   }
 }
 
@@ -357,28 +360,55 @@ fn Referee.follow_turn(edit self) {
   @surprise = if bid == boast { none } else { bid }
 }
 
-// Checks a race from its first turn to its winner. Each line of the input is a number, "all",
-// "notes", or "notes" and a rival's name with its capital. The hint is given, since it's only
-// printed after a race that Bruno wins.
-pub fn check_race(input: Str, output: Str, hint: Str) {
+fn Referee.follow_race(edit self) {
+  @beetles = ["Bruno", "Dot", "Vesper", "You"].map(name => Beetle { name })
+  @heap = 0
+  @turns = 0
+  @standoff = 0
+  @surprise = none
+  while @beetles.all(beetle => beetle.ledge < 5) {
+    @expect_line("Turn {@turns + 1}")
+    @follow_turn()
+  }
+
+  @check_hill()
+  @expect_line("")
+  [winner] = @beetles.filter(beetle => beetle.ledge == 5) else panic("one beetle wins")
+  expect @next_line().starts_with(winner.does("win").upper_ascii())
+  @winners.push(winner.name)
+}
+
+fn Referee.check_tally(edit self) {
+  var line = @next_line()
+  while line.starts_with("  ") { line = @next_line() }  // These follow the winner's first line.
+
+  wins = @beetles.map(beetle => "{beetle.object()} {@winners.count(name => name == beetle.name)}")
+  expect line == "Races won: {wins.join(", ")}."
+}
+
+// Checks each race from its first turn to its tally. Each line of the input is a number, "all",
+// "yes", "notes", or "notes" and a rival's name with its capital. The hint is given, since it's
+// only printed after a race that Bruno wins.
+pub fn check_races(input: Str, output: Str, hint: Str) {
   start = output.find_bytes("Turn 1\n") else panic("the race never began")
   var referee = Referee {
     unread: output[start..].lines().map(line => Text(line)).reversed(),
     answers: input.lines().map(line => Text(line)).reversed(),
     rules: words(output[..start]).join(" "),
     hint: words(hint).join(" "),
-    beetles: ["Bruno", "Dot", "Vesper", "You"].map(name => Beetle { name }),
   }
 
-  var turn = 1
-  while referee.beetles.all(beetle => beetle.ledge < 5) {
-    referee.expect_line("Turn {turn}")
-    referee.follow_turn()
-    turn += 1
+  loop {
+    referee.follow_race()
+    referee.check_tally()
+    if referee.answers.is_empty() { return }
+
+    reply = referee.hear_reply("Race again? (yes or no)", :race_again)
+    expect referee.next_line().starts_with("To run this race again, use --seed ")
+    if reply != "yes" { break }
+
+    for line in ["", "Race {referee.winners.size + 1}", ""] { referee.expect_line(line) }
   }
 
-  referee.check_hill()
-  referee.expect_line("")
-  [winner] = referee.beetles.filter(beetle => beetle.ledge == 5) else panic("one beetle wins")
-  expect referee.next_line().starts_with(winner.does("win").upper_ascii())
+  expect referee.unread.is_empty()
 }

@@ -8,6 +8,17 @@ for seed in 1 2 3 18446744073709551615; do
   tail -n 1 out | grep -q "use --seed $seed"
 done
 
+# A thousand races in a row, reading the notebook all the way. Each "yes" in mid-race is only an
+# unusable answer.
+yes "$(printf 'notes\nyes\n0')" | head -n 150000 | "$PROGRAM" --seed 1 > out
+grep -q '^Race 1000$' out
+test "$(grep -c '^Races won' out)" -ge 1000
+
 # A line of 10 MB is only one more answer that isn't a number.
 { head -c 10000000 /dev/zero | tr '\0' 9; printf '\nquit\n'; } | "$PROGRAM" > out
 test "$(grep -c 'Type a whole number' out)" = 1
+
+# At the end of a race, it's a line of digits like any other.
+{ yes 0 | head -n 20; head -c 10000000 /dev/zero | tr '\0' 9; printf '\nyes\n'; } | "$PROGRAM" --seed 271 > out
+test "$(grep -c 'Race again' out)" = 1
+tail -n 1 out | grep -q 'use --seed 271'
