@@ -3,6 +3,7 @@ must only panic explicitly
 import cli
 import io
 import terminal
+import ./hill { Beetle }
 import ./notebook { Notebook }
 import ./prompt
 import ./race { Race }
@@ -17,6 +18,19 @@ Options is cli.Cli { seed as "--seed N" }
 
 // Runs one race, and returns whether the player wants another.
 fn hold_race(seed: u64, edit input: io.Reader, edit notes: Notebook, edit wins: Tally) -> Bool {
+  // The race starts from its seed and nothing else.
+  claim Race.play.calls.size <= 1
+  claim before Race.play(game, _, _) {
+    last Race.new(from_seed, _) returned fresh and from_seed == seed and identical(game, fresh)
+  }
+
+  claim if succeeds and result { last prompt.ask_to_race_again returned true }
+
+  // Its winner gains one win, and a race that was left counts for nobody.
+  claim every beetle: Beetle {
+    wins.won_by(beetle) == (old wins).won_by(beetle) + if Race.play returned beetle { 1 } else { 0 }
+  }
+
   var game = Race.new(seed, terminal.palette(:output))
   winner = game.play(edit input, edit notes) catch prompt.Left(_) {
     Console.print("You roll your ball off home.")
@@ -29,6 +43,16 @@ fn hold_race(seed: u64, edit input: io.Reader, edit notes: Notebook, edit wins: 
 }
 
 fn hold_races(first_seed: u64) {
+  // There's only another race if you ask for it, and its seed is one more than the last.
+  claim before hold_race(next_seed, _, _, _) {
+    if hold_race never called {
+      next_seed == first_seed
+    } else {
+      last hold_race(last_seed, _, _, _) returned true
+        and next_seed == if last_seed == u64.max_value() { 0 } else { last_seed + 1 }
+    }
+  }
+
   var seed = first_seed, input = io.stdin(), notes = Notebook.new(), wins = Tally.new()
   loop {
     wants_another = hold_race(seed, edit input, edit notes, edit wins)

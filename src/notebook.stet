@@ -23,7 +23,21 @@ type Row {
   under: Size = 0,
   topped: Size = 0,
   latest: List<Play> = [],
+  entries: ProofOnly<List<Entry>> = proof_only([]),  // the turns that it sums up, oldest first
 }
+  claim @seen == @entries.size
+  claim @under == @entries.count(entry => entry.play.bid < entry.play.boast)
+  claim @topped == @entries.count(entry => entry.has_topped)
+  claim every entry in @entries { @lowest <= entry.play.bid <= @highest }
+  claim if @seen == 0 {
+    @lowest == total_dung and @highest == 0
+  } else {
+    @entries.any(entry => entry.play.bid == @lowest)
+      and @entries.any(entry => entry.play.bid == @highest)
+  }
+
+  claim @latest.size == min(@seen, 3)
+  claim every at in 0..@latest.size { @latest[at] == @entries[@seen - @latest.size + at].play }
 
 type Page {
   by_gesture: Map<Text, Row> = Map(),
@@ -33,15 +47,29 @@ type Page {
 
 pub type Notebook { pages: [Page; 3] }
 
-pub fn Notebook.new() -> Notebook { Notebook { pages: [Page {}, Page {}, Page {}] } }
+pub fn Notebook.new() -> Notebook {
+  claim every page in result.pages {
+    page.by_gesture.is_empty() and page.just_passed.seen == 0 and page.not_just_passed.seen == 0
+  }
+
+  Notebook { pages: [Page {}, Page {}, Page {}] }
+}
 
 fn entry_for(rival: Rival, plays: Plays) -> Entry {
+  claim result.play == plays.by(rival.beetle)
+  claim result.has_topped == every other: Beetle {
+    other == rival.beetle or plays.by(other).boast < result.play.bid
+  }
+
   play = plays.by(rival.beetle)
   others = Beetle.all.filter(other => other != rival.beetle)
   Entry { play, has_topped: others.all(other => play.bid > plays.by(other).boast) }
 }
 
 fn Row.add(edit self, entry: Entry) {
+  claim @entries == old @entries + [entry]
+
+  @entries = proof_only(@entries + [entry])
   @seen += 1
   @lowest = min(@lowest, entry.play.bid)
   @highest = max(@highest, entry.play.bid)
@@ -51,13 +79,50 @@ fn Row.add(edit self, entry: Entry) {
   if @latest.size > most_latest { _ = @latest.remove(0) }
 }
 
+spec fn Page.entries_for(self, gesture: Text) -> [Entry] {
+  if @by_gesture.get(gesture) is some(row) { row.entries } else { [] }
+}
+
+// The entry has joined the row of its gesture and one of the passed rows, and no other row changed.
+spec fn is_added(
+  earlier: Page,
+  later: Page,
+  gesture: Text,
+  was_passed: Bool,
+  entry: Entry,
+) -> Bool {
+  later.entries_for(gesture) == earlier.entries_for(gesture) + [entry]
+    and every other: Text {
+      other == gesture or identical(later.by_gesture.get(other), earlier.by_gesture.get(other))
+    }
+    and if was_passed {
+      later.just_passed.entries == earlier.just_passed.entries + [entry]
+        and later.not_just_passed.entries == earlier.not_just_passed.entries
+    } else {
+      later.not_just_passed.entries == earlier.not_just_passed.entries + [entry]
+        and later.just_passed.entries == earlier.just_passed.entries
+    }
+}
+
 fn Page.add(edit self, gesture: Text, was_passed: Bool, entry: Entry) {
+  claim is_added(old self, self, gesture, was_passed, entry)
+
   @by_gesture.get_or_insert(gesture, Row {}).add(entry)
   if was_passed { @just_passed.add(entry) } else { @not_just_passed.add(entry) }
 }
 
 // Enters a turn whose bids have been shown. `before` is the hill that it began with.
 pub fn Notebook.enter(edit self, before: Hill, actions: Actions, plays: Plays) {
+  claim every rival: Rival {
+    is_added(
+      (old self).pages[Int(rival)],
+      @pages[Int(rival)],
+      voices.gesture_name(actions[Int(rival)]),
+      before.was_passed(rival.beetle),
+      entry_for(rival, plays),
+    )
+  }
+
   for rival in Rival.all {
     gesture = voices.gesture_name(actions[Int(rival)])
     @pages[Int(rival)].add(gesture, before.was_passed(rival.beetle), entry_for(rival, plays))

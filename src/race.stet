@@ -21,7 +21,7 @@ pub type Race {
   support: ColorSupport,
 }
 
-pub fn Race.new(seed: u64, support: ColorSupport) -> Race {
+pub fn Race.new(seed: u64, support: ColorSupport) -> Race uses nothing {
   claim result.hill == Hill.new() and result.your_last is none and result.turn == 1
 
   decisions = random.stream(seed, 0)
@@ -122,6 +122,25 @@ fn Race.play_turn(edit self, edit input: io.Reader, edit notes: Notebook) {
       and @turn == old @turn + 1
   }
 
+  // The notebook never gives away a sealed bid. At both questions it holds only earlier turns, and
+  // this one is entered once, after its bids are shown, just as it was shown and settled.
+  claim before prompt.ask_amount(_, _, _, _, read_out, _) { identical(read_out, old notes) }
+  claim Notebook.enter.calls.size <= 1
+  claim before Notebook.enter(earlier, now, actions, plays) {
+    identical(earlier, old notes)
+      and last show_gestures returned seen
+      and actions == seen
+      and last poster.lines(shown, _) returned _
+      and plays == shown
+      and last Hill.settle(settled_on, settled) returned _
+      and now == settled_on
+      and plays == settled
+  }
+
+  claim if succeeds {
+    last Notebook.enter(later, _, _, _) returned _ and identical(notes, later)
+  }
+
   before = @hill
   Console.print("\nTurn {@turn}")
   print_lines(story.hill_lines(before))
@@ -159,7 +178,7 @@ pub fn Race.play(edit self, edit input: io.Reader, edit notes: Notebook) -> Beet
   // The race stops as soon as a beetle is at the top, and she is named as the winner.
   claim before Race.play_turn(race, _) { race.hill.winner() is none }
   claim before print_finish(now, winner) { now.ledge(winner) == hill.summit }
-  claim if succeeds { print_finish(now: @hill) called }
+  claim if succeeds { print_finish(now: @hill, winner: result) called }
 
   // Each turn starts from the hill that the one before it left, and the rivals remember the play
   // that you made there.

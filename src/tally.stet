@@ -4,13 +4,23 @@ import ./story
 
 pub type Tally { wins: [Size; 4] }
 
-pub fn Tally.new() -> Tally { Tally { wins: [0; 4] } }
+pub fn Tally.new() -> Tally {
+  claim every beetle: Beetle { result.won_by(beetle) == 0 }
+
+  Tally { wins: [0; 4] }
+}
 
 pub fn Tally.won_by(self, beetle: Beetle) -> Size { @wins[Int(beetle)] }
 
 pub fn Tally.races(self) -> Int { @wins.sum() }
 
-pub fn Tally.add(edit self, winner: Beetle) { @wins[Int(winner)] += 1 }
+pub fn Tally.add(edit self, winner: Beetle) {
+  claim every beetle: Beetle {
+    @won_by(beetle) == (old self).won_by(beetle) + if beetle == winner { 1 } else { 0 }
+  }
+
+  @wins[Int(winner)] += 1
+}
 
 pub fn Tally.line(self) -> Text {
   counts = speaking_order.map(beetle => "{story.object(beetle)} {@won_by(beetle)}")
