@@ -1,7 +1,8 @@
 # Notes
 
 ## Open questions
-- Should `q`, `h` and `?` work at "Race again?"? They have always stood for `quit` and `help`, so they do there too, though the ticket lists only the whole words.
+- Is the fly's extra line after an `undo` wanted? Bruno's bid stands, so his horn goes by a boast that no longer counts, and the fly's hint would give the wrong bid. Rules 6 and 11 forbid that, so on just those turns the fly says which boast he went by. The other way is to say so in the hint itself, but the ticket's cases fix those words.
+- Should `undo` be free to use as a bluff? You can boast high to scare Dot and Bruno off, and then take it back at no cost. The ticket allows that, so it works.
 
 ## Rules that must always hold
 1. The total amount of dung never changes.
@@ -17,6 +18,8 @@
 11. If I follow the fly's hint about Bruno, I get his exact bid, on every turn.
 12. The notebook agrees exactly with what I've been shown, and never gives away a sealed bid.
 13. Every race plays just as a fresh run with its seed and my amounts would, whatever raced before it and however often I read my notes.
+14. Only my last boast of a turn counts.
+15. `undo` never changes a turn whose bids have been shown.
 
 ## Other rules that a player would notice
 - A turn is settled in this order: the climb, the payment, the slips, the heap. So the payment can stick to a beetle on the ledge that the climber has just left.
@@ -28,17 +31,25 @@
 - A beetle is passed when one who was level with her, or below her, ends the turn above her. That includes being passed by slipping.
 - An answer that can't be used is asked for again. The end of the input is the same as `quit`, and both exit with 0.
 
+### Taking back a boast
+- At the bid, `undo` takes back this turn's boast and asks for another, within the usual limit, as often as I like. Case and surrounding spaces don't matter.
+- The rivals sealed their bids on my first boast of the turn, and those stand. The hill, their boasts and their gestures aren't printed again.
+- My last boast is the one that the poster shows, that decides ties and slips, that the notebook counts, and that the rivals remember next turn.
+- If Bruno's horn is down, and the hint would give the wrong bid with my new boast, one line follows that boast: `A fly whispers: Bruno still goes by your first boast, of 4.`
+- At any question for a boast, `undo` prints `There's no boast to take back.` and asks again. At "Race again?" it can't be used.
+- The last line of the printed rules tells of `undo`. The complaints about unusable answers don't.
+
 ### The notebook
 - At any question, `notes` prints a page on Bruno, Dot and Vesper, in that order, and asks again. `notes dot` prints only hers, and likewise for the others. Case and extra spaces don't matter. Any other name can't be used.
 - A turn is entered when its bids are shown. Before the first, all that prints is that the notebook is empty.
 - A page has a row for each gesture seen, most seen first, then alphabetically. Every wording of the dance is "dances on her ball", and of the horn "lowers his horn".
 - Then come "just passed" and "not just passed", by whether she was passed on the turn before. On turn 1 of any race, nobody was. A row never seen is left out, even if it applies now.
-- "seen" counts turns. "bids" is her lowest and highest, or one number if they're equal. "under" counts bids below her boast. "topped" counts bids above all three other boasts, as spoken, mine included. "latest" gives the row's last three at most, oldest first.
-- `>` marks the passed row that applies this turn and, once I'm asked for my bid, the gesture she has just made. Between races nothing is marked. The legend prints once, last.
+- "seen" counts turns. "bids" is her lowest and highest, or one number if they're equal. "under" counts bids below her boast. "topped" counts bids above all three other boasts, as spoken, my last one included. "latest" gives the row's last three at most, oldest first.
+- `>` marks the passed row that applies this turn and, once the gestures are shown, the one she has just made. That includes a boast that's asked for after `undo`. Between races nothing is marked. The legend prints once, last.
 
 ### Racing again
 - After the winner's lines come the tally of races won, and the question "Race again?".
-- `yes` or `y` races again. `no`, `n`, `quit`, `all`, a line of digits or the end of the input stops, with exit 0. `help` and `notes` work, and anything else is asked for again. That includes an empty line, and a number with a sign.
+- `yes` or `y` races again. `no`, `n`, `quit`, `all`, a line of digits or the end of the input stops, with exit 0. `help` and `notes` work, as do `q`, `h` and `?`, and anything else is asked for again. That includes an empty line, and a number with a sign.
 - Whether I stop or go on, the finished race's seed prints next. Quitting in mid-race gives that race's seed, and no tally.
 - A new race prints a blank line and its number, without the rules. Its seed is one more than the last, and 0 follows the largest.
 - Only the notebook and the tally carry over. Nothing is saved on exit.
@@ -48,7 +59,7 @@
 - **Vesper** bids exactly her boast, except on the turn after she's passed, when she bids half of it, rounded down. The fly's hint says just that.
 - **Bruno** lowers his horn and bids one more than the loudest of the others' boasts, as he believes them, if he can afford that. Otherwise he bids one less than his own boast, or 0 if he boasted 0.
 - The rivals may break a stall wherever the beetles stand, as rule 9 needs. Once 50 turns in a row have ended with a beetle one ledge from the top, Bruno boasts 0, so he can't be caught. That lasts until nobody is on that ledge. From turn 101 he boasts 0 for the rest of the race, even if nobody has reached ledge 4. His horn means what it always does.
-- If your last bid differed from your last boast, Dot and Bruno ignore your new boast, and expect that bid again. They never believe a boast beyond its ball.
+- If your last bid differed from your last boast, Dot and Bruno ignore this turn's boast, and expect that bid again. They never believe a boast beyond its ball.
 - On an ordinary turn, a rival is ready to spend an eighth of her ball, rounded down, plus 1 to 3 by chance. It's never more than her ball.
 - One ledge from the top, she's ready to spend her whole ball.
 - If she's lower, and her ball is larger than that of everyone who is one ledge from the top, she's ready to spend one more than the largest of those balls, or the most that she would on an ordinary turn if that's more. There's no chance in it. If her ball only equals the largest, it's an ordinary turn.
