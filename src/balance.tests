@@ -64,7 +64,7 @@ fn race(style: Style, seed: Int) -> Finish {
       :reader => bid_from_tells(now, boasts, boast, bids, your_last)
     }
 
-    now = now.settle(bids.reveal(bid)).hill
+    now = now.settle(bids.reveal(Play { boast, bid })).hill
     your_last = Play { boast, bid }
     if now.winner() is some(winner) { return Finish { winner, turns: turn } }
   }

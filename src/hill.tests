@@ -140,8 +140,9 @@ fn stalls(start: Hill, routine: Play, types_all: Bool, edit rng: Rng) -> Bool {
     boasts = rivals.boast(now, edit rng)
     boast = min(routine.boast, if types_all { now.ball(:you) } else { now.boast_limit(:you) })
     bid = min(routine.bid, now.ball(:you))
-    now = now.settle(rivals.seal(now, boasts, boast, your_last, edit rng).reveal(bid)).hill
-    your_last = Play { boast, bid }
+    yours = Play { boast, bid }
+    now = now.settle(rivals.seal(now, boasts, boast, your_last, edit rng).reveal(yours)).hill
+    your_last = yours
     if now.winner() is not none { return false }
   }
 

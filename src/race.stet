@@ -76,7 +76,10 @@ fn Race.play_turn(edit self, edit input: io.Reader, edit notes: Notebook) {
   claim before ask_bid(_, _, _) { rivals.seal returned _ }
   claim rivals.seal.calls.size <= 1
   claim before Hill.settle(_, plays) {
-    last rivals.seal returned bids and last ask_bid returned bid and plays == bids.reveal(bid)
+    last rivals.seal returned bids
+      and last ask_boast returned boast
+      and last ask_bid returned bid
+      and plays == bids.reveal(Play { boast, bid })
   }
 
   // `Stdin` is only read to ask once for your boast, and once for your bid.
@@ -154,7 +157,8 @@ fn Race.play_turn(edit self, edit input: io.Reader, edit notes: Notebook) {
   bids = rivals.seal(before, boasts, boast, @your_last, edit @decisions)
   actions = show_gestures(bids, edit @wording)
 
-  plays = bids.reveal(ask_bid(edit input, before, boast, notes, actions))
+  bid = ask_bid(edit input, before, boast, notes, actions)
+  plays = bids.reveal(Play { boast, bid })
   outcome = before.settle(plays)
   Console.print("")
   print_lines(poster.lines(plays, @support))

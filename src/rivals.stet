@@ -1,7 +1,7 @@
 // How the three rivals boast and bid, and the habits that give them away.
 //
-// A turn goes `boast`, `seal`, `Sealed.reveal`. Your bid is first given to the last of those, when
-// the rivals have nothing left to decide.
+// A turn goes `boast`, `seal`, `Sealed.reveal`. Your bid, and the boast that counts, are first
+// given to the last of those, when the rivals have nothing left to decide.
 import random { Rng }
 import ./hill { Beetle, Dung, Hill, Play, Plays, summit }
 
@@ -45,7 +45,7 @@ pub type Gesture = dance | lowered_horn | fidget
 type Move { bid: Dung, gesture: Gesture = :fidget }
 
 // The rivals' bids, which other modules can only learn by committing yours.
-pub type Sealed { boasts: Boasts, your_boast: Dung, dot: Move, vesper: Move, bruno: Move }
+pub type Sealed { boasts: Boasts, dot: Move, vesper: Move, bruno: Move }
 
 fn is_one_from_the_top(hill: Hill, beetle: Beetle) -> Bool { hill.ledge(beetle) == summit - 1 }
 
@@ -168,9 +168,8 @@ pub fn seal(hill: Hill, boasts: Boasts, your_boast: Dung, your_last: Play?, edit
     uses nothing {
   require boasts.are_possible(hill)
 
-  // The rivals' plays are the same for any bid of yours, as `rivals_never_peek` shows.
-  spec plays = result.reveal(0)
-  claim plays.by(:you).boast == your_boast
+  // The rivals' plays are the same for any play of yours, as `rivals_never_peek` shows.
+  spec plays = result.reveal(Play { boast: 0, bid: 0 })
   claim every rival: Rival { plays.by(rival.beetle).boast == boasts.by(rival) }
   claim every rival: Rival { plays.by(rival.beetle).bid <= hill.ball(rival.beetle) }
 
@@ -216,16 +215,16 @@ pub fn seal(hill: Hill, boasts: Boasts, your_boast: Dung, your_last: Play?, edit
       dot_bid <= 3
     }
 
-  // Whatever you bid, nobody can catch Bruno if he has boasted 0.
-  claim every bid: Dung {
-    if boasts.bruno == 0 { not result.reveal(bid).is_caught(:bruno) }
+  // Whatever you play, nobody can catch Bruno if he has boasted 0.
+  claim every play: Play {
+    if boasts.bruno == 0 { not result.reveal(play).is_caught(:bruno) }
   }
 
   you_or_vesper =
     max(expected_of_you(hill, your_boast, your_last), min(boasts.vesper, hill.ball(:vesper)))
   dot = dot_moves(hill, max(you_or_vesper, boasts.bruno), edit rng)
   bruno = bruno_moves(hill, boasts.bruno, max(you_or_vesper, boasts.dot), edit rng)
-  Sealed { boasts, your_boast, dot, vesper: vesper_moves(hill, boasts.vesper), bruno }
+  Sealed { boasts, dot, vesper: vesper_moves(hill, boasts.vesper), bruno }
 }
 
 pub fn Sealed.gesture(self, rival: Rival) -> Gesture {
@@ -236,24 +235,23 @@ pub fn Sealed.gesture(self, rival: Rival) -> Gesture {
   }
 }
 
-pub fn Sealed.reveal(self, your_bid: Dung) -> Plays {
-  claim result.by(:you).bid == your_bid
+pub fn Sealed.reveal(self, yours: Play) -> Plays {
+  claim result.by(:you) == yours
 
-  you = Play { boast: @your_boast, bid: your_bid }
   dot = Play { boast: @boasts.dot, bid: @dot.bid }
   vesper = Play { boast: @boasts.vesper, bid: @vesper.bid }
   bruno = Play { boast: @boasts.bruno, bid: @bruno.bid }
-  Plays { all: [you, dot, vesper, bruno] }
+  Plays { all: [yours, dot, vesper, bruno] }
 }
 
 pub proof fn rivals_never_peek(
   sealed_bids: Sealed,
-  one_bid: Dung,
-  another_bid: Dung,
+  one_play: Play,
+  another_play: Play,
   rival: Rival,
 ) {
-  claim sealed_bids.reveal(one_bid).by(rival.beetle)
-    == sealed_bids.reveal(another_bid).by(rival.beetle)
+  claim sealed_bids.reveal(one_play).by(rival.beetle)
+    == sealed_bids.reveal(another_play).by(rival.beetle)
 }
 
 // Unless she has just been passed, Vesper lets nobody else win a turn that she begins with more
@@ -269,6 +267,6 @@ pub fn vesper_stops_poorer_leaders(hill: Hill, yours: Play, your_last: Play?, lu
 
   var rng = copy luck
   boasts = boast(hill, edit rng)
-  plays = seal(hill, boasts, yours.boast, your_last, edit rng).reveal(yours.bid)
+  plays = seal(hill, boasts, yours.boast, your_last, edit rng).reveal(yours)
   hill.settle(plays).hill.winner() is none | some(:vesper)
 }

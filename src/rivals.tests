@@ -1,34 +1,36 @@
 import ./helpers { hill_after }
 
 const quiet = Boasts { dot: 1, vesper: 1, bruno: 2 }
+const idle = Play { boast: 0, bid: 0 }
 
 test "Vesper keeps her word until she's passed, and then bids half" {
   var rng = random.new(1)
   boasts = Boasts { ..quiet, vesper: 7 }
-  expect seal(Hill.new(), boasts, 0, none, edit rng).reveal(0).by(:vesper).bid == 7
-  expect seal(hill_after([[3, 0, 0, 0]]), boasts, 0, none, edit rng).reveal(0).by(:vesper).bid == 3
+  expect seal(Hill.new(), boasts, 0, none, edit rng).reveal(idle).by(:vesper).bid == 7
+  expect seal(hill_after([[3, 0, 0, 0]]), boasts, 0, none, edit rng).reveal(idle).by(:vesper).bid
+    == 3
 }
 
 test "Vesper lies after being passed even with an empty ball" {
   var rng = random.new(each(0..20))
   passed = hill_after([[0, 0, 12, 0], [0, 0, 0, 0], [0, 0, 0, 0], [0, 0, 0, 0], [0, 0, 0, 0]])
   expect passed.ball(:vesper) == 0
-  plays = seal(passed, boast(passed, edit rng), 0, none, edit rng).reveal(0)
+  plays = seal(passed, boast(passed, edit rng), 0, none, edit rng).reveal(idle)
   expect plays.by(:vesper) == Play { boast: 1, bid: 0 }
 }
 
 test "a loud boast scares Dot and Bruno off" {
   var rng = random.new(each(0..20))
   bids = seal(Hill.new(), quiet, 10, none, edit rng)
-  expect bids.gesture(:dot) == :fidget and bids.reveal(0).by(:dot).bid <= 3
-  expect bids.gesture(:bruno) == :fidget and bids.reveal(0).by(:bruno).bid == 1
+  expect bids.gesture(:dot) == :fidget and bids.reveal(idle).by(:dot).bid <= 3
+  expect bids.gesture(:bruno) == :fidget and bids.reveal(idle).by(:bruno).bid == 1
 }
 
 test "once you break your word, Bruno tops your last bid and not your boast" {
   var rng = random.new(each(0..20))
   bids = seal(Hill.new(), quiet, 10, Play { boast: 10, bid: 2 }, edit rng)
   expect bids.gesture(:bruno) == :lowered_horn
-  expect bids.reveal(0).by(:bruno).bid == 3
+  expect bids.reveal(idle).by(:bruno).bid == 3
 }
 
 test "one ledge from the top, Dot dances and bids her whole ball" {
@@ -36,7 +38,7 @@ test "one ledge from the top, Dot dances and bids her whole ball" {
   nearly = hill_after([[0, 1, 0, 0], [0, 1, 0, 0], [0, 1, 0, 0], [0, 1, 0, 0]])
   bids = seal(nearly, quiet, 0, none, edit rng)
   expect bids.gesture(:dot) == :dance
-  expect bids.reveal(0).by(:dot).bid == 8
+  expect bids.reveal(idle).by(:dot).bid == 8
 }
 
 test "a richer rival outbids all that a beetle near the top could pay" {
@@ -52,8 +54,8 @@ test "all three rivals keep trying when the beetle near the top has nothing" {
   expect boast(nearly, edit rng).vesper == 4
 
   bids = seal(nearly, Boasts { ..quiet, vesper: 4 }, 0, none, edit rng)
-  expect bids.gesture(:dot) == :dance and 5 <= bids.reveal(0).by(:dot).bid <= 6
-  expect bids.gesture(:bruno) == :lowered_horn and bids.reveal(0).by(:bruno).bid == 5
+  expect bids.gesture(:dot) == :dance and 5 <= bids.reveal(idle).by(:dot).bid <= 6
+  expect bids.gesture(:bruno) == :lowered_horn and bids.reveal(idle).by(:bruno).bid == 5
 }
 
 test "after being passed, Vesper pads what she's ready to spend on a poor leader, and bids half" {
@@ -63,7 +65,7 @@ test "after being passed, Vesper pads what she's ready to spend on a poor leader
 
   boasts = boast(passed, edit rng)
   expect 5 <= boasts.vesper <= 7
-  expect seal(passed, boasts, 0, none, edit rng).reveal(0).by(:vesper).bid == boasts.vesper / 2
+  expect seal(passed, boasts, 0, none, edit rng).reveal(idle).by(:vesper).bid == boasts.vesper / 2
 }
 
 test "Bruno only boasts 0 with an empty ball, or once the race has dragged on" (

@@ -17,10 +17,11 @@ fn run(routine: Play, seed: u64) -> Dung {
     boasts = rivals.boast(now, edit rng)
     boast = min(routine.boast, now.boast_limit(:you))
     bid = min(routine.bid, now.ball(:you))
+    yours = Play { boast, bid }
 
     // allow(slow-guard): it only looks at four beetles
-    now = now.settle(rivals.seal(now, boasts, boast, your_last, edit rng).reveal(bid)).hill
-    your_last = Play { boast, bid }
+    now = now.settle(rivals.seal(now, boasts, boast, your_last, edit rng).reveal(yours)).hill
+    your_last = yours
     if now.winner() is not none { return most_allowed }
   }
 
