@@ -10,7 +10,7 @@ const most_latest = 3
 pub type Actions = [Text; 3]
 
 // What's in view as a question is asked, which decides the rows that are marked.
-pub type Scene = between_races | boasting(Hill) | bidding(Hill, Actions)
+pub type Scene = between_races | before_gestures(Hill) | after_gestures(Hill, Actions)
 
 // One rival's part in one turn.
 data Entry { play: Play, has_topped: Bool }
@@ -132,14 +132,14 @@ pub fn Notebook.enter(edit self, before: Hill, actions: Actions, plays: Plays) {
 fn Scene.was_passed(self, rival: Rival) -> Bool? {
   match self {
     :between_races => none
-    :boasting(now) | :bidding(now, _) => now.was_passed(rival.beetle)
+    :before_gestures(now) | :after_gestures(now, _) => now.was_passed(rival.beetle)
   }
 }
 
 fn Scene.gesture(self, rival: Rival) -> Text? {
   match self {
-    :between_races | :boasting(_) => none
-    :bidding(_, actions) => voices.gesture_name(actions[Int(rival)])
+    :between_races | :before_gestures(_) => none
+    :after_gestures(_, actions) => voices.gesture_name(actions[Int(rival)])
   }
 }
 

@@ -29,7 +29,8 @@ fn seven_turns() -> Notebook {
 }
 
 test "a page sums up a rival's turns by gesture, and by whether she was passed" {
-  expect seven_turns().lines([:dot], :bidding(Hill.new(), all_do("dances on her ball, humming")))
+  expect seven_turns()
+      .lines([:dot], :after_gestures(Hill.new(), all_do("dances on her ball, humming")))
     == [
       "Dot                          seen   bids  under  topped  latest boast/bid",
       "> dances on her ball            6   5-13      0       5  2/13 2/13 3/12",
@@ -41,17 +42,19 @@ test "a page sums up a rival's turns by gesture, and by whether she was passed" 
 }
 
 test "an empty notebook says only that" {
-  expect Notebook.new().lines(Rival.all[..each(1, 3)], :boasting(Hill.new()))
+  expect Notebook.new().lines(Rival.all[..each(1, 3)], :before_gestures(Hill.new()))
     == ["Your notebook is empty. It fills as bids are shown."]
 }
 
 test "only the rows that apply now are marked" {
   notes = seven_turns()
   expect notes.marked(:between_races).is_empty()
-  expect notes.marked(:boasting(Hill.new())) == ["not just passed"]
-  expect notes.marked(:boasting(all_rivals_passed())) == ["just passed"]
-  expect notes.marked(:bidding(Hill.new(), all_do("snorts"))) == ["snorts", "not just passed"]
-  expect notes.marked(:bidding(Hill.new(), ["snorts", "hums", "snorts"])) == ["not just passed"]
+  expect notes.marked(:before_gestures(Hill.new())) == ["not just passed"]
+  expect notes.marked(:before_gestures(all_rivals_passed())) == ["just passed"]
+  expect notes.marked(:after_gestures(Hill.new(), all_do("snorts")))
+    == ["snorts", "not just passed"]
+  expect notes.marked(:after_gestures(Hill.new(), ["snorts", "hums", "snorts"]))
+    == ["not just passed"]
 }
 
 test "gestures go by how often they were seen, and then alphabetically" {

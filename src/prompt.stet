@@ -19,6 +19,7 @@ pub const rules = """
       then to whoever boasted first.
   Your rivals seal their bids before you make yours, and they all have habits.
   Type a number or "all". You can also type "notes", "help" or "quit".
+  To take back a mistyped boast, type "undo" when you're asked for your bid.
   """
 
 // What can be typed at any question.
@@ -42,7 +43,12 @@ fn obey(command: Command, notes: Notebook, scene: Scene) {
   }
 }
 
-type Answer = amount(Dung) | command(Command) | unusable
+type Answer = amount(Dung) | undo | command(Command) | unusable
+
+// The answers that end a question about an amount.
+pub type Reply = amount(Dung) | undo
+
+spec fn spells_undo(line: [u8]) -> Bool { line.trim().lower_ascii().utf8_lossy() == "undo" }
 
 spec fn spells(line: [u8], ball: Dung, amount: Int) -> Bool {
   word = line.trim().lower_ascii().utf8_lossy()
@@ -55,19 +61,21 @@ fn understand(line: [u8], ball: Dung, limit: Dung) -> Answer {
 
   // A line gives an amount exactly when it spells one that's allowed, and it gives that one.
   claim every amount in 0..=limit { (result == :amount(amount)) == spells(line, ball, amount) }
+  claim (result == :undo) == spells_undo(line)
 
   word = line.trim().lower_ascii().utf8_lossy()
+  if word == "undo" { return :undo }
   if word == "all" { return :amount(ball) }
   if word.to_int() is some(number) and 0 <= number <= limit { return :amount(number) }
   if command_in(word) is some(command) { :command(command) } else { :unusable }
 }
 
-spec fn has_given_amount(ball: Dung, limit: Dung) -> Bool {
+spec fn has_replied(ball: Dung, limit: Dung) -> Bool {
   last io.Reader.read_line returned some(line)
-    and any amount in 0..=limit { spells(line, ball, amount) }
+    and (spells_undo(line) or any amount in 0..=limit { spells(line, ball, amount) })
 }
 
-// Asks until it gets a number from 0 to `limit`, or `all`, which stands for `ball`.
+// Asks until it gets a number from 0 to `limit`, `all`, which stands for `ball`, or `undo`.
 pub fn ask_amount(
   edit input: io.Reader,
   question: Str,
@@ -75,23 +83,27 @@ pub fn ask_amount(
   limit: Dung,
   notes: Notebook,
   scene: Scene,
-) -> Dung {
+) -> Reply {
   require ball <= limit
-  claim if succeeds { result <= limit }
+  claim if succeeds and result is :amount(amount) { amount <= limit }
   claim if succeeds {
-    last io.Reader.read_line returned some(line)
-      and understand(line, ball, limit) == :amount(result)
+    last io.Reader.read_line returned some(line) and match result {
+      :amount(amount) => understand(line, ball, limit) == :amount(amount)
+      :undo => spells_undo(line)
+    }
   }
 
-  // The first line that gives an amount is the answer. It's never dropped or asked for again.
-  claim before io.Reader.read_line { not has_given_amount(ball, limit) }
-  claim if not succeeds { not has_given_amount(ball, limit) }
+  // The first line that gives an amount or `undo` is the reply. It's never dropped or asked for
+  // again.
+  claim before io.Reader.read_line { not has_replied(ball, limit) }
+  claim if not succeeds { not has_replied(ball, limit) }
 
   loop {
     Console.print("{question} (0-{limit})")
     line = input.read_line() else fail Left {}
     match understand(line, ball, limit) {
-      :amount(amount) => return amount
+      :amount(amount) => return :amount(amount)
+      :undo => return :undo
       :command(command) => obey(command, notes, scene)
       :unusable =>
         Console.print("Type a whole number from 0 to {limit}, or all, notes, help or quit.")
@@ -140,6 +152,8 @@ expect understand(" 7 ", 12, 12) == :amount(7)
 expect understand("ALL", 0, 1) == :amount(0)
 expect understand("1", 0, 1) == :amount(1)
 expect understand(each("13", "-1", "", "2.5", "three", "99999999999999999999"), 12, 12) == :unusable
+expect understand(each("undo", " UNDO\t"), 12, 12) == :undo
+expect understand(each("u", "undo 1", "undoo"), 12, 12) == :unusable
 expect understand([0xff], 12, 12) == :unusable
 expect understand(each("notes", " Notes\t"), 12, 12) == :command(:notes([:bruno, :dot, :vesper]))
 expect understand(" NOTES  Vesper ", 12, 12) == :command(:notes([:vesper]))
@@ -149,5 +163,5 @@ expect understand_decision(each("yes", "y", " YES ")) == :race_again
 expect understand_decision(each("no", "N", "All", "0", " 007 ", "99999999999999999999")) == :stop
 
 expect understand_decision(
-  each("", " ", "maybe", "yes please", "-1", "+3", "2.5", "1 2", "notes you")
+  each("", " ", "maybe", "yes please", "-1", "+3", "2.5", "1 2", "notes you", "undo")
 ) == :unusable

@@ -3,9 +3,9 @@ import colors { ColorSupport }
 import io
 import random { Rng }
 import ./hill { Beetle, Dung, Hill, Play }
-import ./notebook { Actions, Notebook }
+import ./notebook { Actions, Notebook, Scene }
 import ./poster
-import ./prompt
+import ./prompt { Reply }
 import ./rivals { Rival, Sealed }
 import ./story
 import ./voices
@@ -32,21 +32,27 @@ fn print_lines(lines: [Text]) {
   for line in lines { Console.print(line) }
 }
 
-fn ask_boast(edit input: io.Reader, now: Hill, notes: Notebook) -> Dung {
+fn ask_boast(edit input: io.Reader, now: Hill, notes: Notebook, scene: Scene) -> Dung {
   // You may boast up to your ball, or 1 if it's empty.
   claim if succeeds {
-    last prompt.ask_amount(_, _, now.ball(:you), max(now.ball(:you), 1)) returned typed
+    last prompt.ask_amount(_, _, now.ball(:you), max(now.ball(:you), 1)) returned :amount(typed)
       and result == typed
   }
 
-  claim prompt.ask_amount.calls.size <= 1
+  // The first amount that you give is your boast.
+  claim before prompt.ask_amount { prompt.ask_amount never returned :amount(_) }
 
   limit = now.boast_limit(:you)
-  prompt.ask_amount(edit input, "What do you boast?", now.ball(:you), limit, notes, :boasting(now))
+  loop {
+    match prompt.ask_amount(edit input, "What do you boast?", now.ball(:you), limit, notes, scene) {
+      :amount(boast) => return boast
+      :undo => Console.print("There's no boast to take back.")
+    }
+  }
 }
 
-fn ask_bid(edit input: io.Reader, now: Hill, boast: Dung, notes: Notebook, seen: Actions) -> Dung {
-  claim if succeeds { result <= now.ball(:you) }
+fn ask_bid(edit input: io.Reader, now: Hill, boast: Dung, notes: Notebook, scene: Scene) -> Reply {
+  claim if succeeds and result is :amount(bid) { bid <= now.ball(:you) }
   claim if succeeds {
     last prompt.ask_amount(_, _, now.ball(:you), now.ball(:you)) returned typed and result == typed
   }
@@ -55,7 +61,26 @@ fn ask_bid(edit input: io.Reader, now: Hill, boast: Dung, notes: Notebook, seen:
 
   question = "You boasted {boast}. What do you really bid?"
   ball = now.ball(:you)
-  prompt.ask_amount(edit input, question, ball, ball, notes, :bidding(now, seen))
+  prompt.ask_amount(edit input, question, ball, ball, notes, scene)
+}
+
+// Asks for your bid, and for a new boast whenever you take one back.
+fn Race.ask_play(
+  self,
+  edit input: io.Reader,
+  first_boast: Dung,
+  notes: Notebook,
+  seen: Actions,
+) -> Play {
+  scene = Scene.after_gestures(@hill, seen)
+  var boast = first_boast
+  loop {
+    reply = ask_bid(edit input, @hill, boast, notes, scene)
+    if reply is :amount(bid) { return Play { boast, bid } }
+
+    Console.print("You take back your boast of {boast}.")
+    boast = ask_boast(edit input, @hill, notes, scene)
+  }
 }
 
 fn show_gestures(bids: Sealed, edit wording: Rng) -> Actions {
@@ -72,35 +97,39 @@ fn Race.play_turn(edit self, edit input: io.Reader, edit notes: Notebook) {
   require @hill.winner() is none
 
   // Rivals never peek: they seal their bids once, before you're asked for yours, and the turn is
-  // settled with those bids and the one that you gave.
+  // settled with those bids and the one that you gave. Only your last boast counts.
   claim before ask_bid(_, _, _) { rivals.seal returned _ }
   claim rivals.seal.calls.size <= 1
   claim before Hill.settle(_, plays) {
     last rivals.seal returned bids
       and last ask_boast returned boast
-      and last ask_bid returned bid
+      and last ask_bid returned :amount(bid)
       and plays == bids.reveal(Play { boast, bid })
   }
 
-  // `Stdin` is only read to ask once for your boast, and once for your bid.
+  // `Stdin` is only read to ask for your boast and your bid. You're asked for another boast exactly
+  // when you take one back, and for nothing more once you've bid.
   claim never uses prompt.ask_amount except [ask_boast, ask_bid]
   claim never uses Stdin except [prompt.ask_amount]
-  claim ask_boast.calls.size <= 1 and ask_bid.calls.size <= 1
+  claim before ask_boast { ask_boast.calls.size == ask_bid.calls.size }
+  claim before ask_bid { ask_boast.calls.size == ask_bid.calls.size + 1 }
+  claim before prompt.ask_amount { ask_bid never returned :amount(_) }
   claim before ask_boast(_, now) { now == old @hill }
   claim before ask_bid(_, now, _) { now == old @hill }
 
-  // The turn is settled on the hill that it began with, and with the boast that you gave.
+  // The turn is settled on the hill that it began with, and with the last boast that you gave.
   claim before Hill.settle(now, plays) {
     now == old @hill and last ask_boast returned boast and plays.by(:you).boast == boast
   }
 
-  // The rivals go by that hill, this turn's boasts and your last play.
+  // The rivals go by that hill, their boasts, your first one and your last play.
   claim before rivals.boast(now, _) { now == old @hill }
   claim before rivals.seal(now, boasts, boast, remembered, _) {
     now == old @hill
       and remembered == old @your_last
       and last rivals.boast returned made
       and boasts == made
+      and ask_boast.calls.size == 1
       and last ask_boast returned given
       and boast == given
   }
@@ -125,7 +154,10 @@ fn Race.play_turn(edit self, edit input: io.Reader, edit notes: Notebook) {
       and @turn == old @turn + 1
   }
 
-  // The notebook never gives away a sealed bid. At both questions it holds only earlier turns, and
+  // `undo` can't reach a turn whose bids have been shown, since it has no questions left by then.
+  claim before prompt.ask_amount { poster.lines never called and Hill.settle never called }
+
+  // The notebook never gives away a sealed bid. At every question it holds only earlier turns, and
   // this one is entered once, after its bids are shown, just as it was shown and settled.
   claim before prompt.ask_amount(_, _, _, _, read_out, _) { identical(read_out, old notes) }
   claim Notebook.enter.calls.size <= 1
@@ -153,12 +185,11 @@ fn Race.play_turn(edit self, edit input: io.Reader, edit notes: Notebook) {
     Console.print(voices.boast_line(before, rival, boasts.by(rival), @first_cue + @turn))
   }
 
-  boast = ask_boast(edit input, before, notes)
-  bids = rivals.seal(before, boasts, boast, @your_last, edit @decisions)
+  first_boast = ask_boast(edit input, before, notes, :before_gestures(before))
+  bids = rivals.seal(before, boasts, first_boast, @your_last, edit @decisions)
   actions = show_gestures(bids, edit @wording)
 
-  bid = ask_bid(edit input, before, boast, notes, actions)
-  plays = bids.reveal(Play { boast, bid })
+  plays = bids.reveal(@ask_play(edit input, first_boast, notes, actions))
   outcome = before.settle(plays)
   Console.print("")
   print_lines(poster.lines(plays, @support))
