@@ -746,3 +746,50 @@ test "after a race undo can't be used, and h and q can" with scenarios {
     ]
   })
 }
+
+// Puts "undo" before about one line in four, and sometimes twice.
+fn with_undos(input: Str, seed: Int) -> Text {
+  var rng = random.new(seed)
+  input.lines().map(line => "undo\n".repeat(max(rng.below(8) - 5, 0)) + "{line}\n").join("")
+}
+
+// The lines of `input` that the race asked for.
+fn answers_used(seed: Int, input: Str) -> Text {
+  input.lines()[..printed(seed, input).count("? (0-")].map(line => "{line}\n").join("")
+}
+
+test "a referee agrees with all that's printed when boasts are taken back" (
+  seed: u32,
+  answers: u16,
+  undos: u16,
+  reads: u16,
+) with scenarios {
+  with_game(() => {
+    input = with_notes(with_undos(varied_answers(answers), undos), reads)
+    _ = refereed(seed, answers_used(seed, input))
+  })
+}
+
+test "the fly says which boast Bruno went by, only when a new one would misread his horn"
+    with scenarios {
+  with_game(() => {
+    // The rivals boast 3, 3 and 2, and Bruno lowers his horn.
+    output = printed(5, "0\nundo\n6\nundo\n3\nundo\n4\n4\n")
+    warning = "  A fly whispers: Bruno still goes by your first boast, of 0."
+    expect [2, 4, 6].map(at => replies(output)[at]) == [warning, "", warning]
+    expect poster_row(output, "Bruno") == (3, 4)
+  })
+}
+
+test "the referee sees boasts taken back in every way" with scenarios {
+  with_game(() => {
+    told = List
+      .filled_by(20, seed => {
+        refereed(seed, answers_used(seed, with_undos(varied_answers(seed), seed)))
+      })
+      .join("")
+
+    events = ["You take back", "no boast to take back", "Bruno still goes by"]
+    expect events.filter(event => not told.contains(event)).is_empty()
+  })
+}

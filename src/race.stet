@@ -69,6 +69,7 @@ fn Race.ask_play(
   self,
   edit input: io.Reader,
   first_boast: Dung,
+  bids: Sealed,
   notes: Notebook,
   seen: Actions,
 ) -> Play {
@@ -80,6 +81,9 @@ fn Race.ask_play(
 
     Console.print("You take back your boast of {boast}.")
     boast = ask_boast(edit input, @hill, notes, scene)
+    if bids.would_horn_mislead(@hill, boast, @your_last) {
+      Console.print(voices.horn_warning(first_boast))
+    }
   }
 }
 
@@ -189,7 +193,7 @@ fn Race.play_turn(edit self, edit input: io.Reader, edit notes: Notebook) {
   bids = rivals.seal(before, boasts, first_boast, @your_last, edit @decisions)
   actions = show_gestures(bids, edit @wording)
 
-  plays = bids.reveal(@ask_play(edit input, first_boast, notes, actions))
+  plays = bids.reveal(@ask_play(edit input, first_boast, bids, notes, actions))
   outcome = before.settle(plays)
   Console.print("")
   print_lines(poster.lines(plays, @support))

@@ -31,7 +31,7 @@ const seats: List<Int> = [bruno, dot, vesper, you]
 type Sighting { her: Beetle, loudest_other: Int }
 
 // The question that's being asked.
-type Question = boast | bid | race_again
+type Question = boast | bid | new_boast | race_again
 
 type Referee {
   unread: List<Text>,   // the lines that were printed, with the next one last
@@ -40,9 +40,10 @@ type Referee {
   hint: Text,           // what the fly whispers about Bruno, as one line
   beetles: List<Beetle> = [],
   heap: Int = 0,
-  turns: Int = 0,         // how many have been played
-  standoff: Int = 0,      // how many turns in a row have ended with a beetle on ledge 4
-  surprise: Int? = none,  // your last bid, if it wasn't what you boasted
+  turns: Int = 0,          // how many have been played
+  standoff: Int = 0,       // how many turns in a row have ended with a beetle on ledge 4
+  surprise: Int? = none,   // your last bid, if it wasn't what you boasted
+  whispered: Int? = none,  // the boast that the fly says Bruno goes by, in place of your last
   sightings: List<Sighting> = [],
   winners: List<Text> = [],
 }
@@ -134,7 +135,7 @@ fn Referee.check_page(edit self, now: Beetle, asked: Question) {
   alphabetical = Set.of(made).keys().sorted()
   for name in alphabetical.sorted_by(gesture => -made.count(other => other == gesture)) {
     turns = hers.filter(turn => turn.her.gesture_row() == name)
-    @check_row(name, turns, asked == :bid and now.gesture_row() == name)
+    @check_row(name, turns, (asked is :bid | :new_boast) and now.gesture_row() == name)
   }
 
   for name in ["just passed", "not just passed"] {
@@ -167,13 +168,54 @@ fn Referee.hear_reply(edit self, question: Str, asked: Question) -> Text {
   }
 }
 
-// Returns the first of your answers that's allowed.
-fn Referee.hear_answer(edit self, question: Str, asked: Question, limit: Int) -> Int {
+// Returns the first of your answers that's allowed, or none if that's "undo".
+fn Referee.hear_answer(edit self, question: Str, asked: Question, limit: Int) -> Int? {
   loop {
     answer = @hear_reply("{question} (0-{limit})", asked)
+    if answer == "undo" { return none }
+
     amount = if answer == "all" { @beetles[you].ball } else { number(answer) }
     if amount <= limit { return amount }
     @expect_line("Type a whole number from 0 to {limit}, or all, notes, help or quit.")
+  }
+}
+
+fn Referee.hear_your_boast(edit self, asked: Question) {
+  loop {
+    if @hear_answer("What do you boast?", asked, max(@beetles[you].ball, 1)) is some(boast) {
+      @beetles[you].boast = boast
+      return
+    }
+
+    @expect_line("There's no boast to take back.")
+  }
+}
+
+// The fly has to speak up exactly when your new boast changes the bid that her hint gives.
+fn Referee.hear_fly(edit self, first_boast: Int) {
+  @whispered = first_boast
+  by_first_boast = @hinted_bid()
+  @whispered = none
+  if @hinted_bid() == by_first_boast { return }
+
+  @expect_line("  A fly whispers: Bruno still goes by your first boast, of {first_boast}.")
+  @whispered = first_boast
+}
+
+fn Referee.hear_your_bid(edit self) {
+  first_boast = @beetles[you].boast
+  @whispered = none
+  loop {
+    boast = @beetles[you].boast
+    question = "You boasted {boast}. What do you really bid?"
+    if @hear_answer(question, :bid, @beetles[you].ball) is some(bid) {
+      @beetles[you].bid = bid
+      return
+    }
+
+    @expect_line("You take back your boast of {boast}.")
+    @hear_your_boast(:new_boast)
+    @hear_fly(first_boast)
   }
 }
 
@@ -231,6 +273,7 @@ fn Referee.check_vesper(self) {
 
 fn Referee.hinted_boast(self, seat: Int) -> Int {
   var boast = @beetles[seat].boast
+  if seat == you { boast = @whispered else boast }
   if seat == you and @hint.contains("takes that bid for your boast") {
     boast = @surprise else boast
   }
@@ -333,11 +376,9 @@ fn Referee.note_passes(edit self, earlier: [Beetle]) {
 fn Referee.follow_turn(edit self) {
   @check_hill()
   @hear_boasts()
-  ball = @beetles[you].ball
-  boast = @hear_answer("What do you boast?", :boast, max(ball, 1))
+  @hear_your_boast(:boast)
   @watch_gestures()
-  bid = @hear_answer("You boasted {boast}. What do you really bid?", :bid, ball)
-  @beetles[you] = Beetle { ..@beetles[you], boast, bid }
+  @hear_your_bid()
   @expect_line("")
   @read_poster()
   @keep_sightings()
@@ -357,7 +398,8 @@ fn Referee.follow_turn(edit self) {
 
   @turns += 1
   @standoff = if @beetles.any(beetle => beetle.ledge == 4) { @standoff + 1 } else { 0 }
-  @surprise = if bid == boast { none } else { bid }
+  yours = @beetles[you]
+  @surprise = if yours.bid == yours.boast { none } else { yours.bid }
 }
 
 fn Referee.follow_race(edit self) {
@@ -387,8 +429,8 @@ fn Referee.check_tally(edit self) {
 }
 
 // Checks each race from its first turn to its tally. Each line of the input is a number, "all",
-// "yes", "notes", or "notes" and a rival's name with its capital. The hint is given, since it's
-// only printed after a race that Bruno wins.
+// "undo", "yes", "notes", or "notes" and a rival's name with its capital. The hint is given, since
+// it's only printed after a race that Bruno wins.
 pub fn check_races(input: Str, output: Str, hint: Str) {
   start = output.find_bytes("Turn 1\n") else panic("the race never began")
   var referee = Referee {

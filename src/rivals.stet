@@ -129,6 +129,11 @@ fn expected_of_you(hill: Hill, your_boast: Dung, your_last: Play?) -> Dung {
   min(expected, hill.ball(:you))
 }
 
+// The most that Dot and Bruno expect from you or Vesper.
+fn you_or_vesper(hill: Hill, boasts: Boasts, your_boast: Dung, your_last: Play?) -> Dung {
+  max(expected_of_you(hill, your_boast, your_last), min(boasts.vesper, hill.ball(:vesper)))
+}
+
 // Dot either bids big, over all that she has heard, or tosses in next to nothing.
 fn dot_moves(hill: Hill, loudest: Dung, edit rng: Rng) -> Move {
   claim result.bid <= hill.ball(:dot)
@@ -220,10 +225,9 @@ pub fn seal(hill: Hill, boasts: Boasts, your_boast: Dung, your_last: Play?, edit
     if boasts.bruno == 0 { not result.reveal(play).is_caught(:bruno) }
   }
 
-  you_or_vesper =
-    max(expected_of_you(hill, your_boast, your_last), min(boasts.vesper, hill.ball(:vesper)))
-  dot = dot_moves(hill, max(you_or_vesper, boasts.bruno), edit rng)
-  bruno = bruno_moves(hill, boasts.bruno, max(you_or_vesper, boasts.dot), edit rng)
+  expected = you_or_vesper(hill, boasts, your_boast, your_last)
+  dot = dot_moves(hill, max(expected, boasts.bruno), edit rng)
+  bruno = bruno_moves(hill, boasts.bruno, max(expected, boasts.dot), edit rng)
   Sealed { boasts, dot, vesper: vesper_moves(hill, boasts.vesper), bruno }
 }
 
@@ -233,6 +237,13 @@ pub fn Sealed.gesture(self, rival: Rival) -> Gesture {
     :vesper => @vesper.gesture
     :bruno => @bruno.gesture
   }
+}
+
+// Whether Bruno's horn would stand for another bid than his, if you read it by a boast that you
+// made after he sealed. You could work that out from what you've seen, so it gives nothing away.
+pub fn Sealed.would_horn_mislead(self, hill: Hill, new_boast: Dung, your_last: Play?) -> Bool {
+  loudest = max(you_or_vesper(hill, @boasts, new_boast, your_last), @boasts.dot)
+  @bruno.gesture == :lowered_horn and @bruno.bid != loudest + 1
 }
 
 pub fn Sealed.reveal(self, yours: Play) -> Plays {

@@ -98,6 +98,11 @@ pub fn gesture_name(action: Text) -> Text {
   if lowered_horns.has(action) { "lowers his horn" } else { action }
 }
 
+// Keeps the fly's hint about Bruno exact on a turn when you've changed the boast that he went by.
+pub fn horn_warning(first_boast: Dung) -> Text {
+  "  A fly whispers: Bruno still goes by your first boast, of {first_boast}."
+}
+
 // A rival who beats you gives away her habit, so that a loss teaches something.
 pub fn ending(winner: Beetle) -> List<Text> {
   match winner {
