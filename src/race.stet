@@ -64,6 +64,10 @@ fn ask_bid(edit input: io.Reader, now: Hill, boast: Dung, notes: Notebook, scene
   prompt.ask_amount(edit input, question, ball, ball, notes, scene)
 }
 
+spec fn is_last_boast(boast: Dung, first_boast: Dung) -> Bool {
+  if ask_boast never called { boast == first_boast } else { last ask_boast returned boast }
+}
+
 // Asks for your bid, and for a new boast whenever you take one back.
 fn Race.ask_play(
   self,
@@ -73,9 +77,15 @@ fn Race.ask_play(
   notes: Notebook,
   seen: Actions,
 ) -> Play {
+  // Only your last boast counts.
+  claim if succeeds { is_last_boast(result.boast, first_boast) }
+  claim if succeeds { last ask_bid returned :amount(bid) and result.bid == bid }
+
   scene = Scene.after_gestures(@hill, seen)
   var boast = first_boast
   loop {
+    invariant is_last_boast(boast, first_boast)
+
     reply = ask_bid(edit input, @hill, boast, notes, scene)
     if reply is :amount(bid) { return Play { boast, bid } }
 

@@ -267,7 +267,13 @@ pub proof fn rivals_never_peek(
 
 // Unless she has just been passed, Vesper lets nobody else win a turn that she begins with more
 // dung than each of those who could. This is only here to be proved.
-pub fn vesper_stops_poorer_leaders(hill: Hill, yours: Play, your_last: Play?, luck: Rng) -> Bool {
+pub fn vesper_stops_poorer_leaders(
+  hill: Hill,
+  first_boast: Dung,
+  yours: Play,
+  your_last: Play?,
+  luck: Rng,
+) -> Bool {
   require hill.winner() is none and not hill.was_passed(:vesper)
   require yours.bid <= hill.ball(:you)
   require Beetle.all.all(beetle => {
@@ -278,6 +284,6 @@ pub fn vesper_stops_poorer_leaders(hill: Hill, yours: Play, your_last: Play?, lu
 
   var rng = copy luck
   boasts = boast(hill, edit rng)
-  plays = seal(hill, boasts, yours.boast, your_last, edit rng).reveal(yours)
+  plays = seal(hill, boasts, first_boast, your_last, edit rng).reveal(yours)
   hill.settle(plays).hill.winner() is none | some(:vesper)
 }
