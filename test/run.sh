@@ -22,3 +22,8 @@ test "$(grep -c 'Type a whole number' out)" = 1
 { yes 0 | head -n 20; head -c 10000000 /dev/zero | tr '\0' 9; printf '\nyes\n'; } | "$PROGRAM" --seed 271 > out
 test "$(grep -c 'Race again' out)" = 1
 tail -n 1 out | grep -q 'use --seed 271'
+
+# A boast can be taken back any number of times, and the last one counts.
+{ yes "$(printf '4\nundo')" | head -n 400000; printf '1\n1\n'; } | "$PROGRAM" --seed 3 > out
+test "$(grep -c '^You take back your boast of 4' out)" = 200000
+grep -q '^  You    boast  1 ' out
