@@ -80,6 +80,7 @@ fn Race.ask_play(
   // Only your last boast counts.
   claim if succeeds { is_last_boast(result.boast, first_boast) }
   claim if succeeds { last ask_bid returned :amount(bid) and result.bid == bid }
+  claim if succeeds { result.bid <= @hill.ball(:you) }
 
   scene = Scene.after_gestures(@hill, seen)
   var boast = first_boast
@@ -114,6 +115,7 @@ fn Race.play_turn(edit self, edit input: io.Reader, edit notes: Notebook) {
   // settled with those bids and the one that you gave. Only your last boast counts.
   claim before ask_bid(_, _, _) { rivals.seal returned _ }
   claim rivals.seal.calls.size <= 1
+  claim before rivals.seal { Hill.settle never called }
   claim before Hill.settle(_, plays) {
     last rivals.seal returned bids
       and last ask_boast returned boast
@@ -257,12 +259,6 @@ pub fn Race.play(edit self, edit input: io.Reader, edit notes: Notebook) -> Beet
   }
 
   loop {
-    invariant if Race.play_turn never called {
-      @decisions == old @decisions
-    } else {
-      last Race.play_turn(left, _) returned _ and @decisions == left.decisions
-    }
-
     invariant if Hill.settle never called {
       @hill == old @hill and @your_last == old @your_last
     } else {
