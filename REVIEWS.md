@@ -23,3 +23,21 @@ In a scratch copy, I made four slips at once, and `stet prove` still passed. The
 - Keeping the notebook from turn to turn. The slip emptied it before each turn.
 - Keeping the tally from race to race. The slip gave Bruno a win between races.
 - Stopping when you quit in mid-race. The slip offered another race.
+
+## 2027-01-06, a second look, where the first didn't go
+No bug found.
+
+### What I tried
+- Players who go only by the screen, through 6,200 races of the built program. Some played to win, and others to stall, to hoard, or to feed one rival or the heap. My own model agreed on every hill, tell and stamp, including Bruno's boast of 0 after a long standoff and after turn 100. The longest race took 113 turns.
+- Every bar of those 145,000 posters had the right length, with largest amounts from 0 to 48. No line was wider than 80 columns. Dot's fidgets showed no link to her small bids.
+- README.md's player who reads the tells, rebuilt to use only what's printed, won 80% of 1,000 races.
+- 30,000 random routines that repeat every two to four turns. All ended by turn 106. A climber was caught at the top four times, and each time the race went on.
+- 500 runs with no seed. The seed that each printed replayed it exactly.
+- A session of 12,000 races, which took 2 seconds, with no growth in memory.
+- Answers that arrive in pieces, a pipe that doesn't block, suspending and resuming, and a wait of five minutes at the bid. A file of answers that's replaced in mid-game plays on unchanged. One that's cut short gives an error, as does output to a full disk.
+- Text that resembles a number (`1_0`, `0x5`, `1e1`, `010`, wide digits, control characters), odd options, and terminals with no color, 16 colors, 256 and true color.
+
+### For the owner to decide
+Neither is a bug, and the four above are still open.
+1. **A rich rival can let a poor leader win.** README.md names this gap: "She may still bid less." With `yes 2 | tmp/main --seed 1750`, turn 21 has Dot on ledge 4 with a ball of 4. Bruno has 21 and is ready to spend 5, which would stop her. But he won't pay the 7 that would top Vesper's false boast of 6, so he bids 3, and Dot wins. With an honest 2 every turn, 171 of 2,000 races ended on a turn when a rival had more than everyone on ledge 4. That follows from the habits in NOTES.md. Should a rival break her habit to stop a win, though her tell would then be less dependable?
+2. **Ctrl-C leaves without giving the seed.** Run `tmp/main` with no seed, play a turn, and interrupt it. That race can't be replayed, as it can after `quit` or Ctrl-D. Should the seed print at the start too?
