@@ -1,8 +1,7 @@
 # Notes
 
 ## Open questions
-- Is the fly's extra line after an `undo` wanted? Bruno's bid stands, so his horn goes by a boast that no longer counts, and the fly's hint would give the wrong bid. Rules 6 and 11 forbid that, so on just those turns the fly says which boast he went by. The other way is to say so in the hint itself, but the ticket's cases fix those words.
-- Should `undo` be free to use as a bluff? You can boast high to scare Dot and Bruno off, and then take it back at no cost. The ticket allows that, so it works.
+None.
 
 ## Rules that must always hold
 1. The total amount of dung never changes.
@@ -17,8 +16,8 @@
 10. What the printed rules say about the heap is what happens to it.
 11. If I follow the fly's hint about Bruno, I get his exact bid, on every turn.
 12. The notebook agrees exactly with what I've been shown, and never gives away a sealed bid.
-13. Every race plays just as a fresh run with its seed and my amounts would, whatever raced before it and however often I read my notes.
-14. Only my last boast of a turn counts.
+13. Every race plays just as a fresh run with its seed and my amounts would, whatever raced before it and however often I read my notes. Of each turn's boasts, that run needs my first, which the rivals' sealed bids go by, and my last, which everything else goes by.
+14. The rivals' sealed bids go by my first boast of the turn, and everything else by my last.
 15. `undo` never changes a turn whose bids have been shown.
 
 ## Other rules that a player would notice
@@ -33,9 +32,9 @@
 
 ### Taking back a boast
 - At the bid, `undo` takes back this turn's boast and asks for another, within the usual limit, as often as I like. Case and surrounding spaces don't matter.
-- The rivals sealed their bids on my first boast of the turn, and those stand. The hill, their boasts and their gestures aren't printed again.
+- The rivals sealed their bids on my first boast of the turn, and those stand, so `undo` is free to use as a bluff. The hill, their boasts and their gestures aren't printed again.
 - My last boast is the one that the poster shows, that decides ties and slips, that the notebook counts, and that the rivals remember next turn.
-- If Bruno's horn is down, and the hint would give the wrong bid with my new boast, one line follows that boast: `A fly whispers: Bruno still goes by your first boast, of 4.`
+- If Bruno's horn is down, and the hint would give the wrong bid with my new boast, one line follows that boast: `A fly whispers: Bruno still goes by your first boast, of 4.` It does so even before she has given her hint.
 - At any question for a boast, `undo` prints `There's no boast to take back.` and asks again. At "Race again?" it can't be used.
 - The last line of the printed rules tells of `undo`. The complaints about unusable answers don't.
 
@@ -58,6 +57,7 @@
 - **Dot** dances on her ball exactly when she bids 5 or more. Her boast means nothing.
 - **Vesper** bids exactly her boast, except on the turn after she's passed, when she bids half of it, rounded down. The fly's hint says just that.
 - **Bruno** lowers his horn and bids one more than the loudest of the others' boasts, as he believes them, if he can afford that. Otherwise he bids one less than his own boast, or 0 if he boasted 0.
+- A rival never breaks her habit to stop a win, since dependable tells matter more.
 - The rivals may break a stall wherever the beetles stand, as rule 9 needs. Once 50 turns in a row have ended with a beetle one ledge from the top, Bruno boasts 0, so he can't be caught. That lasts until nobody is on that ledge. From turn 101 he boasts 0 for the rest of the race, even if nobody has reached ledge 4. His horn means what it always does.
 - If your last bid differed from your last boast, Dot and Bruno ignore this turn's boast, and expect that bid again. They never believe a boast beyond its ball.
 - On an ordinary turn, a rival is ready to spend an eighth of her ball, rounded down, plus 1 to 3 by chance. It's never more than her ball.
