@@ -793,3 +793,27 @@ test "the referee sees boasts taken back in every way" with scenarios {
     expect events.filter(event => not told.contains(event)).is_empty()
   })
 }
+
+const race_is_over = "The race is over. Type yes to race again, or no to stop."
+
+test "one number too many after a race costs neither the notebook nor the session" with scenarios {
+  with_game(() => {
+    told = replies(printed(271, "0\n".repeat(21) + "yes\nnotes bruno\nquit\n"))
+    expect told[20] == race_is_over
+    expect told[21].starts_with("To run this race again, use --seed 271\n\nRace 2\n")
+    expect told[22..] == [
+      """
+        Bruno                        seen   bids  under  topped  latest boast/bid
+          lowers his horn               6    3-7      1       6  4/5 3/3 4/7
+          cleans an antenna             1      1      1       0  2/1
+          counts legs, and gets six     1      1      1       0  2/1
+          hums                          1      1      1       0  2/1
+          squints at the summit         1      3      1       0  4/3
+          just passed                   2    1-5      1       1  2/1 2/5
+        > not just passed               8    1-7      4       5  2/1 3/3 4/7
+        {legend}
+        """,
+      "You roll your ball off home.\nTo run this race again, use --seed 272",
+    ]
+  })
+}
