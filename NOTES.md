@@ -19,6 +19,8 @@ None.
 13. Every race plays just as a fresh run with its seed and my amounts would, whatever raced before it and however often I read my notes. Of each turn's boasts, that run needs my first, which the rivals' sealed bids go by, and my last, which everything else goes by.
 14. The rivals' sealed bids go by my first boast of the turn, and everything else by my last.
 15. `undo` never changes a turn whose bids have been shown.
+16. One or two stray amounts after a race never cost me my notebook or my tally.
+17. An endless supply of `0` or `all` ends the game, with exit 0.
 
 ## Other rules that a player would notice
 - A turn is settled in this order: the climb, the payment, the slips, the heap. So the payment can stick to a beetle on the ledge that the climber has just left.

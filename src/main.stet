@@ -25,6 +25,9 @@ fn hold_race(seed: u64, edit input: io.Reader, edit notes: Notebook, edit wins: 
   }
 
   claim if succeeds and result { last prompt.ask_to_race_again returned true }
+  claim if succeeds and not result {
+    Race.play failed prompt.Left(_) or last prompt.ask_to_race_again returned false
+  }
 
   // Its winner gains one win, and a race that was left counts for nobody.
   claim every beetle: Beetle {
@@ -51,6 +54,15 @@ fn hold_races(first_seed: u64) {
       last hold_race(last_seed, _, _, _) returned true
         and next_seed == if last_seed == u64.max_value() { 0 } else { last_seed + 1 }
     }
+  }
+
+  // The game goes on until you stop it, with the notebook and the tally that the last race left.
+  claim if succeeds { last hold_race returned false }
+  claim before hold_race(_, _, next_notes, next_wins) {
+    hold_race never called
+      or (last hold_race(_, _, last_notes, last_wins) returned _
+        and identical(next_notes, last_notes)
+        and next_wins == last_wins)
   }
 
   var seed = first_seed, input = io.stdin(), notes = Notebook.new(), wins = Tally.new()

@@ -126,7 +126,44 @@ fn understand_decision(line: [u8]) -> Decision {
   if command_in(word) is some(command) { :command(command) } else { :unusable }
 }
 
+spec fn spells_yes(line: [u8]) -> Bool { line.trim().lower_ascii().utf8_lossy() is "yes" | "y" }
+
+// No amount counts as `quit`, whatever `command_in` makes of it.
+spec fn spells_stop(line: [u8]) -> Bool {
+  word = line.trim().lower_ascii().utf8_lossy()
+  (word is "no" | "n") or (not spells_amount(line) and command_in(word) is some(:quit))
+}
+
+spec fn spells_amount(line: [u8]) -> Bool {
+  word = line.trim().lower_ascii().utf8_lossy()
+  word == "all" or (word.size > 0 and every byte in word.bytes { '0' <= byte <= '9' })
+}
+
+spec fn amounts_typed() -> Int {
+  io.Reader.read_line.calls.count(call => call.result is some(some(line)) and spells_amount(line))
+}
+
+spec fn has_said_yes() -> Bool {
+  last io.Reader.read_line returned some(line) and spells_yes(line)
+}
+
+spec fn has_asked_to_stop() -> Bool {
+  amounts_typed() >= 3
+    or last io.Reader.read_line returned none
+    or (last io.Reader.read_line returned some(line) and spells_stop(line))
+}
+
 pub fn ask_to_race_again(edit input: io.Reader, notes: Notebook) -> Bool {
+  // Stopping costs you your notebook and your tally, so one or two stray amounts never do it.
+  claim if succeeds {
+    if result { has_said_yes() } else { has_asked_to_stop() }
+  }
+
+  claim if fails { io.Reader.read_line failed }
+
+  // Nothing is read once you've decided, so an endless supply of amounts stops the game.
+  claim before io.Reader.read_line { not has_said_yes() and not has_asked_to_stop() }
+
   loop {
     Console.print("Race again? (yes or no)")
     line = input.read_line() else return false
