@@ -50,7 +50,8 @@ None.
 
 ### Racing again
 - After the winner's lines come the tally of races won, and the question "Race again?".
-- `yes` or `y` races again. `no`, `n`, `quit`, `all`, a line of digits or the end of the input stops, with exit 0. `help` and `notes` work, as do `q`, `h` and `?`, and anything else is asked for again. That includes an empty line, and a number with a sign.
+- `yes` or `y` races again. `no`, `n`, `quit` or the end of the input stops, with exit 0. `help` and `notes` work, as do `q`, `h` and `?`, and anything else is asked for again. That includes an empty line, and a number with a sign.
+- An amount there is `all` or a line of digits. The first and the second each print `The race is over. Type yes to race again, or no to stop.` and ask again. The third stops, as `no` does. Other answers neither add to that count nor clear it, and it starts afresh after each race. A terminal and a pipe are alike in this.
 - Whether I stop or go on, the finished race's seed prints next. Quitting in mid-race gives that race's seed, and no tally.
 - A new race prints a blank line and its number, without the rules. Its seed is one more than the last, and 0 follows the largest.
 - Only the notebook and the tally carry over. Nothing is saved on exit.

@@ -497,6 +497,7 @@ test "reading the notebook changes nothing else that's printed" (
 }
 
 const race_again = "Race again? (yes or no)\n"
+const race_is_over = "The race is over. Type yes to race again, or no to stop."
 
 test "after a race, help and notes work, and other words are asked for again" with scenarios {
   with_game(() => {
@@ -523,11 +524,23 @@ test "after a race, help and notes work, and other words are asked for again" wi
   })
 }
 
-test "no, quit, an amount or the end of the input stops after a race" with scenarios {
+test "no, quit, a third amount or the end of the input stops after a race" with scenarios {
   with_game(() => {
-    stop = each("", "no\nyes\n", "n\nyes\n", "quit\nyes\n", "q\nyes\n", "all\nyes\n", "3\nyes\n")
+    (stop, reminders) = each(
+      ("", 0),
+      ("no\nyes\n", 0),
+      ("n\nyes\n", 0),
+      ("quit\nyes\n", 0),
+      ("q\nyes\n", 0),
+      ("3\n", 1),
+      ("3\nall\nquit\nyes\n", 2),
+      ("all\nall\nall\nyes\n", 2),
+      ("3\n3\n3\nyes\n", 2),
+    )
+
     expect printed(271, "0\n".repeat(20) + stop).ends_with(
       "below 0.\nRaces won: Bruno 1, Dot 0, Vesper 0, you 0.\n{race_again}"
+        + "{race_is_over}\n{race_again}".repeat(reminders)
         + "To run this race again, use --seed 271\n"
     )
   })
@@ -591,28 +604,32 @@ test "your win is tallied, and the notebook goes on filling in the next race" wi
 
 test "0 follows the largest seed, and the tally adds up" with scenarios {
   with_game(() => {
-    input = "0\n".repeat(30) + "yes\n" + "0\n".repeat(40) + "all\nyes\n"
+    input = "0\n".repeat(30) + "yes\n" + "0\n".repeat(40) + "all\nall\nall\nyes\n"
     ended = run_command("--seed 18446744073709551615", input: input)
     expect ended.exit_code == 0
     expect ended.stdout.contains("use --seed 18446744073709551615\n\nRace 2\n")
     expect ended.stdout.ends_with(
       "Races won: Bruno 1, Dot 0, Vesper 1, you 0.\n{race_again}"
+        + "{race_is_over}\n{race_again}".repeat(2)
         + "To run this race again, use --seed 0\n"
     )
   })
 }
 
 // The answers for three races in a row, and what fresh runs with those seeds and answers print.
+// Up to two stray amounts follow each race but the last, where a third stops the game.
 fn three_fresh_runs(first_seed: Int, answers: Int) -> (Text, List<Text>) {
   var inputs = List<Text>(), outputs = List<Text>()
   for race in 0..3 {
     offered = varied_answers(answers + race)
-    output = printed(first_seed + race, offered)
-    inputs.push(offered.lines()[..output.count("? (0-")].join("\n"))
-    outputs.push(output)
+    needed = printed(first_seed + race, offered).count("? (0-")
+    strays = if race == 2 { 3 } else { (answers + race) % 3 }
+    input = offered.lines()[..needed + strays].join("\n")
+    inputs.push(input)
+    outputs.push(printed(first_seed + race, input))
   }
 
-  (inputs.join("\nyes\n") + "\nall\n", outputs)
+  (inputs.join("\nyes\n"), outputs)
 }
 
 // Each race that was printed, from its first turn to its seed, without its tally.
@@ -794,8 +811,6 @@ test "the referee sees boasts taken back in every way" with scenarios {
   })
 }
 
-const race_is_over = "The race is over. Type yes to race again, or no to stop."
-
 test "one number too many after a race costs neither the notebook nor the session" with scenarios {
   with_game(() => {
     told = replies(printed(271, "0\n".repeat(21) + "yes\nnotes bruno\nquit\n"))
@@ -815,5 +830,48 @@ test "one number too many after a race costs neither the notebook nor the sessio
         """,
       "You roll your ball off home.\nTo run this race again, use --seed 272",
     ]
+  })
+}
+
+test "after two stray amounts, the notebook can still be read" with scenarios {
+  with_game(() => {
+    race = "0\n".repeat(20)
+    expect replies(printed(284, race + " ALL \n007\nnotes vesper\nno\nyes\n"))[20..] == [
+      race_is_over,
+      race_is_over,
+      replies(printed(284, race + "notes vesper\n"))[20],
+      "To run this race again, use --seed 284",
+    ]
+  })
+}
+
+test "the third amount stops the game, at a terminal as in a pipe" with scenarios {
+  with_game(() => {
+    input = "all\n".repeat(51) + "yes\n"
+    ended = run_command("--seed 2", input: input, has_terminal: each(false, true))
+    expect ended.exit_code == 0
+    expect replies(ended.stdout)[48..]
+      == [race_is_over, race_is_over, "To run this race again, use --seed 2"]
+  })
+}
+
+test "other answers neither add to the count of amounts nor clear it" with scenarios {
+  with_game(() => {
+    after = "3\nmaybe\n\n+3\nundo\n99999999999999999999\nhelp\nnotes dot\n0\nyes\n"
+    told = replies(printed(36, "0\n".repeat(20) + after))
+    expect told[20] == race_is_over and told[25] == race_is_over
+    expect told[21..25].all(reply => reply == "Type yes, no, notes, help or quit.")
+    expect told[26] == prompt.rules
+    expect told[27].starts_with("Dot ") and told[27].ends_with(legend)
+    expect told[28..] == ["To run this race again, use --seed 36"]
+  })
+}
+
+test "the count of amounts starts afresh after each race, and the tally is kept" with scenarios {
+  with_game(() => {
+    told = replies(printed(271, "0\n".repeat(22) + "y\n" + "0\n".repeat(34) + "y\n"))
+    expect told[each(20, 21, 55, 56)] == race_is_over
+    expect told[54].ends_with("Races won: Bruno 1, Dot 0, Vesper 1, you 0.")
+    expect told[57].starts_with("To run this race again, use --seed 272\n\nRace 3\n")
   })
 }

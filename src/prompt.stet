@@ -111,16 +111,18 @@ pub fn ask_amount(
   }
 }
 
-type Decision = race_again | stop | command(Command) | unusable
+// At "Race again?", an amount is most likely a slip. But piped races are given more amounts than
+// they need, and still have to end.
+const amounts_to_stop = 3
+
+type Decision = race_again | stop | amount | command(Command) | unusable
 
 fn understand_decision(line: [u8]) -> Decision {
   word = line.trim().lower_ascii().utf8_lossy()
   if word is "yes" | "y" { return :race_again }
   if word is "no" | "n" { return :stop }
-
-  // Piped races are given more amounts than they need, and still have to end.
   if word == "all" or (not word.is_empty() and word.bytes.all(byte => byte.is_digit())) {
-    return :stop
+    return :amount
   }
 
   if command_in(word) is some(command) { :command(command) } else { :unusable }
@@ -164,12 +166,20 @@ pub fn ask_to_race_again(edit input: io.Reader, notes: Notebook) -> Bool {
   // Nothing is read once you've decided, so an endless supply of amounts stops the game.
   claim before io.Reader.read_line { not has_said_yes() and not has_asked_to_stop() }
 
+  var amounts = 0
   loop {
+    invariant amounts == amounts_typed() and 0 <= amounts < amounts_to_stop
+
     Console.print("Race again? (yes or no)")
     line = input.read_line() else return false
     match understand_decision(line) {
       :race_again => return true
       :stop => return false
+      :amount => {
+        amounts += 1
+        if amounts == amounts_to_stop { return false }
+        Console.print("The race is over. Type yes to race again, or no to stop.")
+      }
       :command(command) => obey(command, notes, :between_races) catch Left(_) { return false }
       :unusable => Console.print("Type yes, no, notes, help or quit.")
     }
@@ -197,7 +207,8 @@ expect understand(" NOTES  Vesper ", 12, 12) == :command(:notes([:vesper]))
 expect understand(each("notes you", "notes d", "notes dot bruno", "notesdot"), 12, 12) == :unusable
 
 expect understand_decision(each("yes", "y", " YES ")) == :race_again
-expect understand_decision(each("no", "N", "All", "0", " 007 ", "99999999999999999999")) == :stop
+expect understand_decision(each("no", "N")) == :stop
+expect understand_decision(each("All", "0", " 007 ", "99999999999999999999")) == :amount
 
 expect understand_decision(
   each("", " ", "maybe", "yes please", "-1", "+3", "2.5", "1 2", "notes you", "undo")

@@ -158,11 +158,11 @@ fn Referee.check_notes(edit self, request: Str, asked: Question) {
   @expect_line("under: bid under own boast. topped: bid over all other boasts. > applies now.")
 }
 
-// Returns the first of your answers that isn't a request for notes.
-fn Referee.hear_reply(edit self, question: Str, asked: Question) -> Text {
+// Returns the first of your answers that isn't a request for notes, or none if they've run out.
+fn Referee.hear_reply(edit self, question: Str, asked: Question) -> Text? {
   loop {
     @expect_line(question)
-    answer = @answers.pop() else panic("the answers ran out before anyone won")
+    answer = try @answers.pop()
     if not answer.starts_with("notes") { return answer }
     @check_notes(answer, asked)
   }
@@ -172,6 +172,7 @@ fn Referee.hear_reply(edit self, question: Str, asked: Question) -> Text {
 fn Referee.hear_answer(edit self, question: Str, asked: Question, limit: Int) -> Int? {
   loop {
     answer = @hear_reply("{question} (0-{limit})", asked)
+      else panic("the answers ran out before anyone won")
     if answer == "undo" { return none }
 
     amount = if answer == "all" { @beetles[you].ball } else { number(answer) }
@@ -428,6 +429,19 @@ fn Referee.check_tally(edit self) {
   expect line == "Races won: {wins.join(", ")}."
 }
 
+// Returns whether you said yes before your third amount, or the end of the input.
+fn Referee.hear_decision(edit self) -> Bool {
+  for amount in 1..=3 {
+    reply = @hear_reply("Race again? (yes or no)", :race_again) else return false
+    if reply == "yes" { return true }
+    if amount < 3 {
+      @expect_line("The race is over. Type yes to race again, or no to stop.")
+    }
+  }
+
+  false
+}
+
 // Checks each race from its first turn to its tally. Each line of the input is a number, "all",
 // "undo", "yes", "notes", or "notes" and a rival's name with its capital. The hint is given, since
 // it's only printed after a race that Bruno wins.
@@ -445,9 +459,9 @@ pub fn check_races(input: Str, output: Str, hint: Str) {
     referee.check_tally()
     if referee.answers.is_empty() { return }
 
-    reply = referee.hear_reply("Race again? (yes or no)", :race_again)
+    wants_another = referee.hear_decision()
     expect referee.next_line().starts_with("To run this race again, use --seed ")
-    if reply != "yes" { break }
+    if not wants_another { break }
 
     for line in ["", "Race {referee.winners.size + 1}", ""] { referee.expect_line(line) }
   }
