@@ -875,3 +875,19 @@ test "the count of amounts starts afresh after each race, and the tally is kept"
     expect told[57].starts_with("To run this race again, use --seed 272\n\nRace 3\n")
   })
 }
+
+test "a race that began with no seed can be replayed after Ctrl-C" with scenarios {
+  with_game(() => {
+    game = start_command("")
+    game.type_text("3\n3\n")
+    expect becomes_true(1s, () => game.stdout().count("What do you boast?") == 2)
+    game.signal(:int)
+    expect game.wait_for_exit(1s) == 130
+
+    shown = game.stdout()
+    (_, some(rest)) = shown.cut_text("This race's seed is ") else panic("no seed was shown")
+    seed = rest.cut('.').0.to_int() else panic("a seed is a number")
+    expect printed(seed, "3\n3\n")
+      == "{shown}You roll your ball off home.\nTo run this race again, use --seed {seed}\n"
+  })
+}
