@@ -21,6 +21,7 @@ None.
 15. `undo` never changes a turn whose bids have been shown.
 16. One or two stray amounts after a race never cost me my notebook or my tally.
 17. An endless supply of `0` or `all` ends the game, with exit 0.
+18. Before a race asks me anything, I've been shown the seed that replays it.
 
 ## Other rules that a player would notice
 - A turn is settled in this order: the climb, the payment, the slips, the heap. So the payment can stick to a beetle on the ledge that the climber has just left.

@@ -24,6 +24,11 @@ fn hold_race(seed: u64, edit input: io.Reader, edit notes: Notebook, edit wins: 
     last Race.new(from_seed, _) returned fresh and from_seed == seed and identical(game, fresh)
   }
 
+  // You're shown that seed before you're asked anything, so it isn't lost however you leave.
+  claim before io.Reader.read_line { Console.print("This race's seed is {seed}.") called }
+  claim never uses Stdin except [io.Reader.read_line]
+
+  // Unless you left in mid-race, your answer to "Race again?" decides whether there's another.
   claim if succeeds and result { last prompt.ask_to_race_again returned true }
   claim if succeeds and not result {
     Race.play failed prompt.Left(_) or last prompt.ask_to_race_again returned false
