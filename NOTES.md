@@ -32,6 +32,7 @@ None.
 - A climber who is caught still pays, and slips back, even from the top. Nobody slips below the bottom.
 - A beetle is passed when one who was level with her, or below her, ends the turn above her. That includes being passed by slipping.
 - An answer that can't be used is asked for again. The end of the input is the same as `quit`, and both exit with 0.
+- Every race begins with a line such as `This race's seed is 271.`, whether or not I chose the seed. It comes straight after the rules in the first race, and after the race's number in later ones, and a blank line follows. `help` doesn't repeat it. Ctrl-C just ends the program.
 
 ### Taking back a boast
 - At the bid, `undo` takes back this turn's boast and asks for another, within the usual limit, as often as I like. Case and surrounding spaces don't matter.

@@ -24,7 +24,7 @@ fn hold_race(seed: u64, edit input: io.Reader, edit notes: Notebook, edit wins: 
     last Race.new(from_seed, _) returned fresh and from_seed == seed and identical(game, fresh)
   }
 
-  // You're shown that seed before you're asked anything, so it isn't lost however you leave.
+  // You're shown that seed before any answer is read, so it isn't lost however you leave.
   claim before io.Reader.read_line { Console.print("This race's seed is {seed}.") called }
   claim never uses Stdin except [io.Reader.read_line]
 
@@ -39,6 +39,7 @@ fn hold_race(seed: u64, edit input: io.Reader, edit notes: Notebook, edit wins: 
     wins.won_by(beetle) == (old wins).won_by(beetle) + if Race.play returned beetle { 1 } else { 0 }
   }
 
+  Console.print("This race's seed is {seed}.")
   var game = Race.new(seed, terminal.palette(:output))
   winner = game.play(edit input, edit notes) catch prompt.Left(_) {
     Console.print("You roll your ball off home.")

@@ -19,7 +19,8 @@ test "a race runs to a winner, and its seed replays it" with scenarios {
     input = "all\n".repeat(200)
     expect printed(7, input).contains("climbs to the top")
     expect printed(7, input) == printed(7, input)
-    expect printed(7, input).replace("--seed 7", "") != printed(8, input).replace("--seed 8", "")
+    expect printed(7, input).replace("seed is 7", "").replace("--seed 7", "")
+      != printed(8, input).replace("seed is 8", "").replace("--seed 8", "")
   })
 }
 
@@ -551,7 +552,7 @@ test "the next race has the next seed and the same notebook, and no rules" with 
     output = printed(36, "0\n".repeat(20) + "y\nnotes dot\n0\nnotes\n0\nquit\n")
     expect output.contains(
       "Races won: Bruno 0, Dot 1, Vesper 0, you 0.\n{race_again}"
-        + "To run this race again, use --seed 36\n\nRace 2\n\nTurn 1\n"
+        + "To run this race again, use --seed 36\n\nRace 2\nThis race's seed is 37.\n\nTurn 1\n"
     )
 
     told = replies(output)
@@ -815,7 +816,9 @@ test "one number too many after a race costs neither the notebook nor the sessio
   with_game(() => {
     told = replies(printed(271, "0\n".repeat(21) + "yes\nnotes bruno\nquit\n"))
     expect told[20] == race_is_over
-    expect told[21].starts_with("To run this race again, use --seed 271\n\nRace 2\n")
+    expect told[21].starts_with(
+      "To run this race again, use --seed 271\n\nRace 2\nThis race's seed is 272.\n"
+    )
     expect told[22..] == [
       """
         Bruno                        seen   bids  under  topped  latest boast/bid
@@ -872,7 +875,9 @@ test "the count of amounts starts afresh after each race, and the tally is kept"
     told = replies(printed(271, "0\n".repeat(22) + "y\n" + "0\n".repeat(34) + "y\n"))
     expect told[each(20, 21, 55, 56)] == race_is_over
     expect told[54].ends_with("Races won: Bruno 1, Dot 0, Vesper 1, you 0.")
-    expect told[57].starts_with("To run this race again, use --seed 272\n\nRace 3\n")
+    expect told[57].starts_with(
+      "To run this race again, use --seed 272\n\nRace 3\nThis race's seed is 273.\n"
+    )
   })
 }
 
@@ -889,5 +894,30 @@ test "a race that began with no seed can be replayed after Ctrl-C" with scenario
     seed = rest.cut('.').0.to_int() else panic("a seed is a number")
     expect printed(seed, "3\n3\n")
       == "{shown}You roll your ball off home.\nTo run this race again, use --seed {seed}\n"
+  })
+}
+
+test "the first race's seed follows the rules, and help doesn't repeat it" with scenarios {
+  with_game(() => {
+    output = printed(0, "help\n3\nhelp\nquit\n")
+    expect output.starts_with(
+      "BOAST AND SHOVE\n\n{prompt.rules}\nThis race's seed is 0.\n\nTurn 1\n"
+    )
+    expect replies(output)[each(0, 2)] == prompt.rules
+    expect output.ends_with("To run this race again, use --seed 0\n")
+  })
+}
+
+test "a later race's seed follows its number, even after the largest seed" with scenarios {
+  with_game(() => {
+    ended = run_command("--seed 18446744073709551615", input: "0\n".repeat(30) + "1\nyes\nhelp\n")
+    expect ended.exit_code == 0
+    expect ended.stdout.contains("bid.\nThis race's seed is 18446744073709551615.\n\nTurn 1\n")
+
+    told = replies(ended.stdout)
+    expect told[30] == race_is_over
+    expect told[31].contains("\n\nRace 2\nThis race's seed is 0.\n\nTurn 1\n")
+    expect told[32..]
+      == [prompt.rules, "You roll your ball off home.\nTo run this race again, use --seed 0"]
   })
 }

@@ -36,7 +36,7 @@ type Question = boast | bid | new_boast | race_again
 type Referee {
   unread: List<Text>,   // the lines that were printed, with the next one last
   answers: List<Text>,  // the lines that were typed, with the next one last
-  rules: Text,          // what was printed before the first turn, as one line
+  rules: Text,          // what was printed before the first race, as one line
   hint: Text,           // what the fly whispers about Bruno, as one line
   beetles: List<Beetle> = [],
   heap: Int = 0,
@@ -403,6 +403,14 @@ fn Referee.follow_turn(edit self) {
   @surprise = if yours.bid == yours.boast { none } else { yours.bid }
 }
 
+fn Referee.read_seed(edit self) -> Text {
+  line = @next_line()
+  seed = words(line)[4].trim_suffix(".")
+  expect line == "This race's seed is {seed}."
+  @expect_line("")
+  seed
+}
+
 fn Referee.follow_race(edit self) {
   @beetles = ["Bruno", "Dot", "Vesper", "You"].map(name => Beetle { name })
   @heap = 0
@@ -442,11 +450,11 @@ fn Referee.hear_decision(edit self) -> Bool {
   false
 }
 
-// Checks each race from its first turn to its tally. Each line of the input is a number, "all",
+// Checks each race from its seed to its tally. Each line of the input is a number, "all",
 // "undo", "yes", "notes", or "notes" and a rival's name with its capital. The hint is given, since
 // it's only printed after a race that Bruno wins.
 pub fn check_races(input: Str, output: Str, hint: Str) {
-  start = output.find_bytes("Turn 1\n") else panic("the race never began")
+  start = output.find_bytes("This race's seed is ") else panic("the race never began")
   var referee = Referee {
     unread: output[start..].lines().map(line => Text(line)).reversed(),
     answers: input.lines().map(line => Text(line)).reversed(),
@@ -455,15 +463,16 @@ pub fn check_races(input: Str, output: Str, hint: Str) {
   }
 
   loop {
+    seed = referee.read_seed()
     referee.follow_race()
     referee.check_tally()
     if referee.answers.is_empty() { return }
 
     wants_another = referee.hear_decision()
-    expect referee.next_line().starts_with("To run this race again, use --seed ")
+    referee.expect_line("To run this race again, use --seed {seed}")
     if not wants_another { break }
 
-    for line in ["", "Race {referee.winners.size + 1}", ""] { referee.expect_line(line) }
+    for line in ["", "Race {referee.winners.size + 1}"] { referee.expect_line(line) }
   }
 
   expect referee.unread.is_empty()
