@@ -16,6 +16,8 @@ data Options {
 
 Options is cli.Cli { seed as "--seed N" }
 
+spec fn has_shown(seed: u64) -> Bool { Console.print("This race's seed is {seed}.") called }
+
 // Runs one race, and returns whether the player wants another.
 fn hold_race(seed: u64, edit input: io.Reader, edit notes: Notebook, edit wins: Tally) -> Bool {
   // The race starts from its seed and nothing else.
@@ -24,9 +26,10 @@ fn hold_race(seed: u64, edit input: io.Reader, edit notes: Notebook, edit wins: 
     last Race.new(from_seed, _) returned fresh and from_seed == seed and identical(game, fresh)
   }
 
-  // You're shown that seed before any answer is read, so it isn't lost however you leave.
-  claim before io.Reader.read_line { Console.print("This race's seed is {seed}.") called }
-  claim never uses Stdin except [io.Reader.read_line]
+  // You're shown that seed before you're asked anything, so it isn't lost however you leave.
+  claim before prompt.ask_amount { has_shown(seed) }
+  claim before prompt.ask_to_race_again { has_shown(seed) }
+  claim never uses Stdin except [prompt.ask_amount, prompt.ask_to_race_again]
 
   // Unless you left in mid-race, your answer to "Race again?" decides whether there's another.
   claim if succeeds and result { last prompt.ask_to_race_again returned true }
