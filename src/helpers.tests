@@ -1,6 +1,8 @@
 // Arrays list the beetles in the order you, Dot, Vesper, Bruno.
 import ./hill { Dung, Hill, Play, Plays }
 
+pub const legend = "under: bid under own boast. topped: bid over all other boasts. > applies now."
+
 pub fn plays(boasts: [Dung; 4], bids: [Dung; 4]) -> Plays {
   var all = [Play { boast: 0, bid: 0 }; 4]
   for seat in 0..4 { all[seat] = Play { boast: boasts[seat], bid: bids[seat] } }

@@ -1,18 +1,15 @@
 // These tests run the real main on a simulated machine.
-import random
 import server/scenarios { CommandResult, becomes_true, run_command, start_command }
+import ./helpers { legend }
 import ./referee
-import ./voices
-
-const bruno_hint = voices.ending(:bruno).join("\n")
-
-fn with_game(scene: fn()) { scenarios.run(main, autostart: false, scene) }
-
-fn printed(seed: Int, input: Str) -> Text {
-  ended = run_command("--seed {seed}", input: input)
-  expect ended.exit_code == 0 and ended.stderr == ""
-  ended.stdout
+import ./whole_game/reading {
+  poster_row, printed_turn, printed_turns, replies, rival_bids, without_notes,
 }
+import ./whole_game/typing {
+  Small, answers_used, bruno_hint, printed, refereed, varied_answers, with_notes, with_undos,
+}
+
+pub fn with_game(scene: fn()) { scenarios.run(main, autostart: false, scene) }
 
 test "a race runs to a winner, and its seed replays it" with scenarios {
   with_game(() => {
@@ -30,15 +27,6 @@ test "the rivals' tells and bids are the same whatever you bid" (seed: u8, boast
     expect rival_bids(printed(seed, "{boast}\n{bid}\n"))
       == rival_bids(printed(seed, "{boast}\n0\n"))
   })
-}
-
-type Small = Int where 0 <= it <= 12
-
-// All that's printed before the first bid, and the amounts in the rivals' rows of the first poster.
-fn rival_bids(output: Str) -> (Text, List<Text>) {
-  (before, some(after)) = output.cut_text("really bid?") else panic("no bid was asked for")
-  rows = after.lines().filter(line => line.trim().starts_with("bid "))
-  (before, rows[..3].map(row => row.words().list()[1]))
 }
 
 test "each question is printed before its answer is read" with scenarios {
@@ -114,23 +102,13 @@ fn dung_in(shown: Str) -> Int {
   })
 }
 
-// The boast and the bid in a beetle's rows of one turn's poster.
-fn poster_row(turn: Str, name: Str) -> (Int, Int) {
-  lines = turn.lines()
-  at = lines.find_where(line => line.starts_with("  {name.pad_end(7)}boast "))
-    else panic("every beetle has a row")
-  boast = lines[at].words().list()[2].to_int() else panic("a boast is a number")
-  bid = lines[at + 1].words().list()[1].to_int() else panic("a bid is a number")
-  (boast, bid)
-}
-
 test "the tells that are printed agree with the posters, all through a race" (
   seed: u16,
   answer: Small,
 ) with scenarios {
   with_game(() => {
     var vesper_was_passed = false
-    for turn in printed(seed, "{answer}\nall\n0\n".repeat(300)).split_text("\nTurn ").list()[1..] {
+    for turn in printed_turns(printed(seed, "{answer}\nall\n0\n".repeat(300))) {
       expect turn.contains("dances on her ball") == (poster_row(turn, "Dot").1 >= 5)
 
       (vesper_boast, vesper_bid) = poster_row(turn, "Vesper")
@@ -151,9 +129,9 @@ test "the tells that are printed agree with the posters, all through a race" (
 
 test "the rivals remember that you broke your word" with scenarios {
   with_game(() => {
-    turns = printed(4, "12\n0\n12\n0\n").split_text("\nTurn ").list()
-    expect not turns[1].contains("lowers his horn")
-    expect turns[2].contains("lowers his horn")
+    output = printed(4, "12\n0\n12\n0\n")
+    expect not printed_turn(output, 1).contains("lowers his horn")
+    expect printed_turn(output, 2).contains("lowers his horn")
   })
 }
 
@@ -254,26 +232,13 @@ test "a race that's only slow is hurried too, and ends on turn 107" with scenari
   })
 }
 
-fn refereed(seed: Int, input: Str) -> Text {
-  output = printed(seed, input)
-  referee.check_races(input, output, bruno_hint)
-  output
-}
-
-// Mostly small amounts, since those tie with the rivals' bids. Some are more than the ball.
-fn varied_answers(seed: Int) -> Text {
-  var rng = random.new(seed)
-  answers = ["0", "1", "1", "2", "2", "3", "3", "4", "4", "5", "6", "9", "20", "all"]
-  List.filled_by(1000, _ => answers[rng.below(answers.size)]).join("\n")
-}
-
 test "a referee agrees with all that's printed in a race" (seed: u32, answers: u16) with scenarios {
   with_game(() => { _ = refereed(seed, varied_answers(answers)) })
 }
 
 test "the referee sees ties, heaps, slips and every winner" with scenarios {
   with_game(() => {
-    var told = List.filled_by(100, seed => refereed(seed, varied_answers(seed))).join("")
+    var told = List.filled_by(100, seed => refereed(u64(seed), varied_answers(seed))).join("")
 
     // Varied answers seldom give a free climb, or win.
     told.add(refereed(44, "0\n".repeat(200)))
@@ -306,12 +271,10 @@ test "the referee sees ties, heaps, slips and every winner" with scenarios {
 
 test "the referee counts a long standoff to the same turn as Bruno does" with scenarios {
   with_game(() => {
-    turns = refereed(17185, "1\nall\n".repeat(100)).split_text("\nTurn ").list()
-    expect turns.find_where(turn => turn.contains("Bruno  boasts 0.")) == 71
+    turns = printed_turns(refereed(17185, "1\nall\n".repeat(100)))
+    expect turns.first_where(turn => turn.contains("Bruno  boasts 0."))?.starts_with("71\n") == true
   })
 }
-
-fn printed_turn(output: Str, turn: Int) -> Text { output.split_text("\nTurn ").list()[turn] }
 
 const heap_rule: List<Text> = [
   "  * The payment sticks to the nearest beetle below. If it rolls past everyone,",
@@ -384,22 +347,6 @@ test "the fly gives Vesper's whole habit when she wins" with scenarios {
   })
 }
 
-const legend = "under: bid under own boast. topped: bid over all other boasts. > applies now."
-
-// What was printed in reply to each line that was typed, leaving out the questions.
-fn replies(output: Str) -> List<Text> {
-  var found = List<Text>()
-  for line in output.lines() {
-    if line.contains("? (") {
-      found.push("")
-    } else if edit found.last() is some(reply) {
-      reply.add(if reply.is_empty() { line } else { "\n{line}" })
-    }
-  }
-
-  found
-}
-
 test "the notebook is empty until bids are shown, and then has a page on each rival"
     with scenarios {
   with_game(() => {
@@ -456,34 +403,11 @@ test "a rival's page marks her gesture once you're asked for your bid" with scen
   })
 }
 
-// Puts a request for notes before about one line in three.
-fn with_notes(input: Str, seed: Int) -> Text {
-  var rng = random.new(seed)
-  requests = ["notes", "notes Bruno", "notes Dot", "notes Vesper"]
-  input.lines()
-    .map(line => {
-      if rng.below(3) == 0 { "{requests[rng.below(4)]}\n{line}\n" } else { "{line}\n" }
-    })
-    .join("")
-}
-
 test "a referee agrees with every page of the notebook" (seed: u32, answers: u16, reads: u16)
     with scenarios {
   with_game(() => {
     _ = refereed(seed, with_notes(varied_answers(answers), reads))
   })
-}
-
-// Leaves out each printing of the notebook, and the question that's asked again after it.
-fn without_notes(output: Str) -> Text {
-  var kept = List<Text>(), is_reading = false
-  for line in output.lines() {
-    if line.ends_with("latest boast/bid") or line.starts_with("Your notebook") { is_reading = true }
-    if not is_reading { kept.push("{line}\n") }
-    if line.contains("? (") { is_reading = false }
-  }
-
-  kept.join("")
 }
 
 test "reading the notebook changes nothing else that's printed" (
@@ -619,18 +543,17 @@ test "0 follows the largest seed, and the tally adds up" with scenarios {
 
 // The answers for three races in a row, and what fresh runs with those seeds and answers print.
 // Up to two stray amounts follow each race but the last, where a third stops the game.
-fn three_fresh_runs(first_seed: Int, answers: Int) -> (Text, List<Text>) {
+fn three_fresh_runs(first_seed: u64, answers: Int) -> (Text, List<Text>) {
   var inputs = List<Text>(), outputs = List<Text>()
   for race in 0..3 {
-    offered = varied_answers(answers + race)
-    needed = printed(first_seed + race, offered).count("? (0-")
+    seed = first_seed + u64(race)
     strays = if race == 2 { 3 } else { (answers + race) % 3 }
-    input = offered.lines()[..needed + strays].join("\n")
+    input = answers_used(seed, varied_answers(answers + race), extra: strays)
     inputs.push(input)
-    outputs.push(printed(first_seed + race, input))
+    outputs.push(printed(seed, input))
   }
 
-  (inputs.join("\nyes\n"), outputs)
+  (inputs.join("yes\n"), outputs)
 }
 
 // Each race that was printed, from its first turn to its seed, without its tally.
@@ -765,17 +688,6 @@ test "after a race undo can't be used, and h and q can" with scenarios {
   })
 }
 
-// Puts "undo" before about one line in four, and sometimes twice.
-fn with_undos(input: Str, seed: Int) -> Text {
-  var rng = random.new(seed)
-  input.lines().map(line => "undo\n".repeat(max(rng.below(8) - 5, 0)) + "{line}\n").join("")
-}
-
-// The lines of `input` that the race asked for.
-fn answers_used(seed: Int, input: Str) -> Text {
-  input.lines()[..printed(seed, input).count("? (0-")].map(line => "{line}\n").join("")
-}
-
 test "a referee agrees with all that's printed when boasts are taken back" (
   seed: u32,
   answers: u16,
@@ -803,7 +715,7 @@ test "the referee sees boasts taken back in every way" with scenarios {
   with_game(() => {
     told = List
       .filled_by(20, seed => {
-        refereed(seed, answers_used(seed, with_undos(varied_answers(seed), seed)))
+        refereed(u64(seed), answers_used(u64(seed), with_undos(varied_answers(seed), seed)))
       })
       .join("")
 
@@ -891,7 +803,7 @@ test "a race that began with no seed can be replayed after Ctrl-C" with scenario
 
     shown = game.stdout()
     (_, some(rest)) = shown.cut_text("This race's seed is ") else panic("no seed was shown")
-    seed = rest.cut('.').0.to_int() else panic("a seed is a number")
+    seed = rest.cut('.').0.to_u64() else panic("a seed is a number")
     expect printed(seed, "3\n3\n")
       == "{shown}You roll your ball off home.\nTo run this race again, use --seed {seed}\n"
   })

@@ -1,6 +1,4 @@
-import ./helpers { hill_after, honest, plays }
-
-const legend = "under: bid under own boast. topped: bid over all other boasts. > applies now."
+import ./helpers { hill_after, honest, legend, plays }
 
 fn all_do(action: Text) -> Actions { [action, action, action] }
 
