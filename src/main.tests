@@ -11,16 +11,6 @@ import ./whole_game/typing {
 
 pub fn with_game(scene: fn()) { scenarios.run(main, autostart: false, scene) }
 
-test "a race runs to a winner, and its seed replays it" with scenarios {
-  with_game(() => {
-    input = "all\n".repeat(200)
-    expect printed(7, input).contains("climbs to the top")
-    expect printed(7, input) == printed(7, input)
-    expect printed(7, input).replace("seed is 7", "").replace("--seed 7", "")
-      != printed(8, input).replace("seed is 8", "").replace("--seed 8", "")
-  })
-}
-
 test "the rivals' tells and bids are the same whatever you bid" (seed: u8, boast: Small, bid: Small)
     with scenarios {
   with_game(() => {
@@ -421,161 +411,6 @@ test "reading the notebook changes nothing else that's printed" (
   })
 }
 
-const race_again = "Race again? (yes or no)\n"
-const race_is_over = "The race is over. Type yes to race again, or no to stop."
-
-test "after a race, help and notes work, and other words are asked for again" with scenarios {
-  with_game(() => {
-    output = printed(284, "0\n".repeat(20) + "maybe\nhelp\nnotes vesper\nno\n")
-    expect output.contains("passed.\nRaces won: Bruno 0, Dot 0, Vesper 1, you 0.\n{race_again}")
-    expect replies(output)[20..] == [
-      "Type yes, no, notes, help or quit.",
-      prompt.rules,
-      """
-        Vesper                       seen   bids  under  topped  latest boast/bid
-          shoos a fly                   3    1-3      2       0  3/1 3/3 6/3
-          sniffs the wind               2      3      1       1  3/3 7/3
-          cleans an antenna             1     10      0       1  10/10
-          counts legs, and gets six     1      3      0       0  3/3
-          hums                          1      4      0       1  4/4
-          pats down a loose crumb       1      2      0       0  2/2
-          snorts                        1      3      0       0  3/3
-          just passed                   3    1-3      3       0  3/1 7/3 6/3
-          not just passed               7   2-10      0       3  4/4 3/3 10/10
-        {legend}
-        """,
-      "To run this race again, use --seed 284",
-    ]
-  })
-}
-
-test "no, quit, a third amount or the end of the input stops after a race" with scenarios {
-  with_game(() => {
-    (stop, reminders) = each(
-      ("", 0),
-      ("no\nyes\n", 0),
-      ("n\nyes\n", 0),
-      ("quit\nyes\n", 0),
-      ("q\nyes\n", 0),
-      ("3\n", 1),
-      ("3\nall\nquit\nyes\n", 2),
-      ("all\nall\nall\nyes\n", 2),
-      ("3\n3\n3\nyes\n", 2),
-    )
-
-    expect printed(271, "0\n".repeat(20) + stop).ends_with(
-      "below 0.\nRaces won: Bruno 1, Dot 0, Vesper 0, you 0.\n{race_again}"
-        + "{race_is_over}\n{race_again}".repeat(reminders)
-        + "To run this race again, use --seed 271\n"
-    )
-  })
-}
-
-test "the next race has the next seed and the same notebook, and no rules" with scenarios {
-  with_game(() => {
-    output = printed(36, "0\n".repeat(20) + "y\nnotes dot\n0\nnotes\n0\nquit\n")
-    expect output.contains(
-      "Races won: Bruno 0, Dot 1, Vesper 0, you 0.\n{race_again}"
-        + "To run this race again, use --seed 36\n\nRace 2\nThis race's seed is 37.\n\nTurn 1\n"
-    )
-
-    told = replies(output)
-    expect told[21] == """
-      Dot                          seen   bids  under  topped  latest boast/bid
-        shoos a fly                   3    1-3      2       0  4/1 3/2 3/3
-        hums                          2      3      0       0  1/3 3/3
-        squints at the summit         2    0-3      2       1  1/0 4/3
-        counts legs, and gets six     1      3      0       0  1/3
-        dances on her ball            1      5      0       1  1/5
-        pats down a loose crumb       1      3      0       0  2/3
-        just passed                   2    0-2      2       0  3/2 1/0
-      > not just passed               8    1-5      2       2  1/3 3/3 3/3
-      {legend}
-      """
-    expect told[23].lines().filter(line => line.starts_with(">")).join("\n") == """
-      > snorts                        1      1      1       0  2/1
-      > not just passed               7    1-5      5       3  4/5 2/5 3/2
-      > dances on her ball            1      5      0       1  1/5
-      > not just passed               8    1-5      2       2  1/3 3/3 3/3
-      > snorts                        2    3-4      0       1  3/3 4/4
-      > not just passed               8    1-4      0       1  1/1 4/4 4/4
-      """
-    expect told[25] == "You roll your ball off home.\nTo run this race again, use --seed 37"
-  })
-}
-
-test "your win is tallied, and the notebook goes on filling in the next race" with scenarios {
-  with_game(() => {
-    bids = [0, 0, 0, 0, 2, 1, 3, 0, 3, 2, 1, 2, 6].map(bid => "1\n{bid}\n").join("")
-    output = printed(161, bids + "YES\n0\n0\nnotes bruno\n")
-    expect output.contains("Races won: Bruno 0, Dot 0, Vesper 0, you 1.\n")
-    expect replies(output)[29..] == [
-      """
-        Bruno                        seen   bids  under  topped  latest boast/bid
-          lowers his horn               8    2-5      1       8  4/2 2/5 4/4
-          snorts                        2    1-2      2       0  2/1 3/2
-          counts legs, and gets six     1      1      1       0  2/1
-          hums                          1      1      1       0  2/1
-          pats down a loose crumb       1      2      1       0  3/2
-          sniffs the wind               1      1      1       0  2/1
-          just passed                   6    2-5      2       4  3/2 2/3 2/5
-        > not just passed               8    1-4      5       4  2/1 4/2 4/4
-        {legend}
-        """,
-      "You roll your ball off home.\nTo run this race again, use --seed 162",
-    ]
-  })
-}
-
-test "0 follows the largest seed, and the tally adds up" with scenarios {
-  with_game(() => {
-    input = "0\n".repeat(30) + "yes\n" + "0\n".repeat(40) + "all\nall\nall\nyes\n"
-    ended = run_command("--seed 18446744073709551615", input: input)
-    expect ended.exit_code == 0
-    expect ended.stdout.contains("use --seed 18446744073709551615\n\nRace 2\n")
-    expect ended.stdout.ends_with(
-      "Races won: Bruno 1, Dot 0, Vesper 1, you 0.\n{race_again}"
-        + "{race_is_over}\n{race_again}".repeat(2)
-        + "To run this race again, use --seed 0\n"
-    )
-  })
-}
-
-// The answers for three races in a row, and what fresh runs with those seeds and answers print.
-// Up to two stray amounts follow each race but the last, where a third stops the game.
-fn three_fresh_runs(first_seed: u64, answers: Int) -> (Text, List<Text>) {
-  var inputs = List<Text>(), outputs = List<Text>()
-  for race in 0..3 {
-    seed = first_seed + u64(race)
-    strays = if race == 2 { 3 } else { (answers + race) % 3 }
-    input = answers_used(seed, varied_answers(answers + race), extra: strays)
-    inputs.push(input)
-    outputs.push(printed(seed, input))
-  }
-
-  (inputs.join("yes\n"), outputs)
-}
-
-// Each race that was printed, from its first turn to its seed, without its tally.
-fn races_in(output: Str) -> List<Text> {
-  output.split_text("\nTurn 1\n").list()[1..].map(race => {
-    (played, _) = race.cut_text("\n\nRace ")
-    played.lines().filter(line => not line.starts_with("Races won")).join("\n")
-  })
-}
-
-test "each race prints as a fresh run does, whatever came before it or was read in it" (
-  seed: u32,
-  answers: u16,
-  reads: u16,
-) with scenarios {
-  with_game(() => {
-    (input, fresh) = three_fresh_runs(seed, answers)
-    output = refereed(seed, with_notes(input, reads))
-    expect races_in(without_notes(output)) == fresh.flat_map(run => races_in(run))
-  })
-}
-
 test "undo takes back a boast, and nothing else is printed again" with scenarios {
   with_game(() => {
     output = printed(3, "4\nundo\n1\n1\n")
@@ -676,18 +511,6 @@ test "the notebook marks the gestures when a boast is asked for again" with scen
   })
 }
 
-test "after a race undo can't be used, and h and q can" with scenarios {
-  with_game(() => {
-    told = replies(printed(271, "0\n".repeat(19) + "undo\n0\n0\nundo\nh\nq\n"))
-    expect told[19] == "You take back your boast of 0."
-    expect told[22..] == [
-      "Type yes, no, notes, help or quit.",
-      prompt.rules,
-      "To run this race again, use --seed 271",
-    ]
-  })
-}
-
 test "a referee agrees with all that's printed when boasts are taken back" (
   seed: u32,
   answers: u16,
@@ -721,115 +544,5 @@ test "the referee sees boasts taken back in every way" with scenarios {
 
     events = ["You take back", "no boast to take back", "Bruno still goes by"]
     expect events.filter(event => not told.contains(event)).is_empty()
-  })
-}
-
-test "one number too many after a race costs neither the notebook nor the session" with scenarios {
-  with_game(() => {
-    told = replies(printed(271, "0\n".repeat(21) + "yes\nnotes bruno\nquit\n"))
-    expect told[20] == race_is_over
-    expect told[21].starts_with(
-      "To run this race again, use --seed 271\n\nRace 2\nThis race's seed is 272.\n"
-    )
-    expect told[22..] == [
-      """
-        Bruno                        seen   bids  under  topped  latest boast/bid
-          lowers his horn               6    3-7      1       6  4/5 3/3 4/7
-          cleans an antenna             1      1      1       0  2/1
-          counts legs, and gets six     1      1      1       0  2/1
-          hums                          1      1      1       0  2/1
-          squints at the summit         1      3      1       0  4/3
-          just passed                   2    1-5      1       1  2/1 2/5
-        > not just passed               8    1-7      4       5  2/1 3/3 4/7
-        {legend}
-        """,
-      "You roll your ball off home.\nTo run this race again, use --seed 272",
-    ]
-  })
-}
-
-test "after two stray amounts, the notebook can still be read" with scenarios {
-  with_game(() => {
-    race = "0\n".repeat(20)
-    expect replies(printed(284, race + " ALL \n007\nnotes vesper\nno\nyes\n"))[20..] == [
-      race_is_over,
-      race_is_over,
-      replies(printed(284, race + "notes vesper\n"))[20],
-      "To run this race again, use --seed 284",
-    ]
-  })
-}
-
-test "the third amount stops the game, at a terminal as in a pipe" with scenarios {
-  with_game(() => {
-    input = "all\n".repeat(51) + "yes\n"
-    ended = run_command("--seed 2", input: input, has_terminal: each(false, true))
-    expect ended.exit_code == 0
-    expect replies(ended.stdout)[48..]
-      == [race_is_over, race_is_over, "To run this race again, use --seed 2"]
-  })
-}
-
-test "other answers neither add to the count of amounts nor clear it" with scenarios {
-  with_game(() => {
-    after = "3\nmaybe\n\n+3\nundo\n99999999999999999999\nhelp\nnotes dot\n0\nyes\n"
-    told = replies(printed(36, "0\n".repeat(20) + after))
-    expect told[20] == race_is_over and told[25] == race_is_over
-    expect told[21..25].all(reply => reply == "Type yes, no, notes, help or quit.")
-    expect told[26] == prompt.rules
-    expect told[27].starts_with("Dot ") and told[27].ends_with(legend)
-    expect told[28..] == ["To run this race again, use --seed 36"]
-  })
-}
-
-test "the count of amounts starts afresh after each race, and the tally is kept" with scenarios {
-  with_game(() => {
-    told = replies(printed(271, "0\n".repeat(22) + "y\n" + "0\n".repeat(34) + "y\n"))
-    expect told[each(20, 21, 55, 56)] == race_is_over
-    expect told[54].ends_with("Races won: Bruno 1, Dot 0, Vesper 1, you 0.")
-    expect told[57].starts_with(
-      "To run this race again, use --seed 272\n\nRace 3\nThis race's seed is 273.\n"
-    )
-  })
-}
-
-test "a race that began with no seed can be replayed after Ctrl-C" with scenarios {
-  with_game(() => {
-    game = start_command("")
-    game.type_text("3\n3\n")
-    expect becomes_true(1s, () => game.stdout().count("What do you boast?") == 2)
-    game.signal(:int)
-    expect game.wait_for_exit(1s) == 130
-
-    shown = game.stdout()
-    (_, some(rest)) = shown.cut_text("This race's seed is ") else panic("no seed was shown")
-    seed = rest.cut('.').0.to_u64() else panic("a seed is a number")
-    expect printed(seed, "3\n3\n")
-      == "{shown}You roll your ball off home.\nTo run this race again, use --seed {seed}\n"
-  })
-}
-
-test "the first race's seed follows the rules, and help doesn't repeat it" with scenarios {
-  with_game(() => {
-    output = printed(0, "help\n3\nhelp\nquit\n")
-    expect output.starts_with(
-      "BOAST AND SHOVE\n\n{prompt.rules}\nThis race's seed is 0.\n\nTurn 1\n"
-    )
-    expect replies(output)[each(0, 2)] == prompt.rules
-    expect output.ends_with("To run this race again, use --seed 0\n")
-  })
-}
-
-test "a later race's seed follows its number, even after the largest seed" with scenarios {
-  with_game(() => {
-    ended = run_command("--seed 18446744073709551615", input: "0\n".repeat(30) + "1\nyes\nhelp\n")
-    expect ended.exit_code == 0
-    expect ended.stdout.contains("bid.\nThis race's seed is 18446744073709551615.\n\nTurn 1\n")
-
-    told = replies(ended.stdout)
-    expect told[30] == race_is_over
-    expect told[31].contains("\n\nRace 2\nThis race's seed is 0.\n\nTurn 1\n")
-    expect told[32..]
-      == [prompt.rules, "You roll your ball off home.\nTo run this race again, use --seed 0"]
   })
 }

@@ -39,6 +39,11 @@ pub fn replies(output: Str) -> List<Text> {
   found
 }
 
+// The rows of the notebook that are marked as applying now.
+pub fn marked_rows(pages: Str) -> Text {
+  pages.lines().filter(line => line.starts_with(">")).join("\n")
+}
+
 // Leaves out each printing of the notebook, and the question that's asked again after it.
 pub fn without_notes(output: Str) -> Text {
   var kept = List<Text>(), is_reading = false
