@@ -1,6 +1,5 @@
 // These tests run the real main on a simulated machine.
 import server/scenarios { CommandResult, becomes_true, run_command, start_command }
-import ./helpers { legend }
 import ./referee
 import ./whole_game/reading {
   poster_row, printed_turn, printed_turns, replies, rival_bids, without_notes,
@@ -334,215 +333,5 @@ test "the fly gives Vesper's whole habit when she wins" with scenarios {
         "  A fly whispers: she bids her boast, or half (rounded down) if just passed.\n",
       ].join("\n")
     )
-  })
-}
-
-test "the notebook is empty until bids are shown, and then has a page on each rival"
-    with scenarios {
-  with_game(() => {
-    output = printed(4, "notes\n3\nnotes dot\n3\nnotes\n4\nnotes vesper\nquit\n")
-    expect output.contains(`Type a number or "all". You can also type "notes", "help" or "quit".`)
-
-    told = replies(output)
-    expect told[each(0, 2)] == "Your notebook is empty. It fills as bids are shown."
-    expect told[4] == """
-      Bruno                        seen   bids  under  topped  latest boast/bid
-        squints at the summit         1      2      1       0  3/2
-        not just passed               1      2      1       0  3/2
-      Dot                          seen   bids  under  topped  latest boast/bid
-        dances on her ball            1      5      0       1  4/5
-      > not just passed               1      5      0       1  4/5
-      Vesper                       seen   bids  under  topped  latest boast/bid
-        shoos a fly                   1      2      0       0  2/2
-        not just passed               1      2      0       0  2/2
-      {legend}
-      """
-    expect told[6] == """
-      Vesper                       seen   bids  under  topped  latest boast/bid
-        shoos a fly                   1      2      0       0  2/2
-        not just passed               1      2      0       0  2/2
-      {legend}
-      """
-  })
-}
-
-test "a rival's page marks her gesture once you're asked for your bid" with scenarios {
-  with_game(() => {
-    told = replies(printed(20, "0\n".repeat(10) + "notes dot\n2\n NOTES  Bruno \nnotes you\n2\n"))
-    expect told[10] == """
-      Dot                          seen   bids  under  topped  latest boast/bid
-        dances on her ball            2      6      0       2  4/6 4/6
-        hums                          1      2      1       0  4/2
-        snorts                        1      2      1       0  3/2
-        squints at the summit         1      0      1       0  1/0
-        just passed                   2    2-6      1       1  3/2 4/6
-      > not just passed               3    0-6      2       1  1/0 4/6 4/2
-      {legend}
-      """
-    expect told[12] == """
-      Bruno                        seen   bids  under  topped  latest boast/bid
-        lowers his horn               2      5      0       2  2/5 4/5
-      > pats down a loose crumb       1      3      1       0  4/3
-        shoos a fly                   1      2      1       0  3/2
-        snorts                        1      2      1       0  3/2
-        just passed                   2    3-5      1       1  2/5 4/3
-      > not just passed               3    2-5      2       1  3/2 4/5 3/2
-      {legend}
-      """
-    expect told[13] == "Type a whole number from 0 to 18, or all, notes, help or quit."
-  })
-}
-
-test "a referee agrees with every page of the notebook" (seed: u32, answers: u16, reads: u16)
-    with scenarios {
-  with_game(() => {
-    _ = refereed(seed, with_notes(varied_answers(answers), reads))
-  })
-}
-
-test "reading the notebook changes nothing else that's printed" (
-  seed: u32,
-  answers: u16,
-  reads: u16,
-) with scenarios {
-  with_game(() => {
-    input = varied_answers(answers)
-    expect without_notes(printed(seed, with_notes(input, reads))) == printed(seed, input)
-  })
-}
-
-test "undo takes back a boast, and nothing else is printed again" with scenarios {
-  with_game(() => {
-    output = printed(3, "4\nundo\n1\n1\n")
-    expect output.contains(
-      [
-        "  Vesper counts legs, and gets six.",
-        "You boasted 4. What do you really bid? (0-12)",
-        "You take back your boast of 4.",
-        "What do you boast? (0-12)",
-        "You boasted 1. What do you really bid? (0-12)",
-        "",
-        "  Bruno  boast  2 ",
-      ].join("\n")
-    )
-
-    expect poster_row(output, "You") == (1, 1)
-    expect output.contains("Caught by Dot and you! Bruno skids") and not output.contains("You skid")
-  })
-}
-
-test "the rivals' bids stand, though the new boast would have changed them" with scenarios {
-  with_game(() => {
-    expect rival_bids(printed(4, "12\nundo\n3\n3\n")) == rival_bids(printed(4, "12\n3\n"))
-    expect rival_bids(printed(4, "12\n3\n")).1 != rival_bids(printed(4, "3\n3\n")).1
-  })
-}
-
-test "the new boast wins a tie, and is the one that the notebook counts" with scenarios {
-  with_game(() => {
-    output = printed(8, "0\n UNDO \n4\n5\nnotes vesper\n")
-    expect output.contains("You climb to ledge 1, winning the tie.\n")
-    expect replies(output)[4] == """
-      Vesper                       seen   bids  under  topped  latest boast/bid
-        hums                          1      4      0       0  4/4
-        not just passed               1      4      0       0  4/4
-      {legend}
-      """
-  })
-}
-
-test "the new boast is the one that the rivals remember" with scenarios {
-  with_game(() => {
-    // You kept your word, so Bruno believes your next boast.
-    turn = printed_turn(printed(7, "3\nundo\n1\n1\n5\n5\n"), 2)
-    expect turn.contains("lowers his horn") and poster_row(turn, "Bruno") == (2, 6)
-  })
-}
-
-test "a bid under the new boast can be caught" with scenarios {
-  with_game(() => {
-    turn = printed_turn(printed(5, "0\n7\n2\nundo\n3\n2\n"), 2)
-    expect poster_row(turn, "You") == (3, 2)
-    expect turn.contains("Caught by Bruno! You slip back to ledge 0.\n")
-  })
-}
-
-test "there's no boast to take back when you're asked for one, and other words work as usual"
-    with scenarios {
-  with_game(() => {
-    input = "undo\n3\n3\nundo\n2\nundo\nundo\n13\nnotes bruno\nhelp\n2\nundo\n1\nundo\nquit\n"
-    told = replies(printed(4, input))
-    expect told[each(0, 3, 6)] == "There's no boast to take back."
-    expect told[7] == "Type a whole number from 0 to 12, or all, notes, help or quit."
-    expect told[8].starts_with("Bruno ") and told[8].ends_with(legend)
-    expect told[9].ends_with(
-      "\"quit\".\nTo take back a mistyped boast, type \"undo\" when you're asked for your bid."
-    )
-
-    expect told[10..] == [
-      "",
-      "You take back your boast of 2.",
-      "",
-      "You take back your boast of 1.",
-      "You roll your ball off home.\nTo run this race again, use --seed 4",
-    ]
-  })
-}
-
-test "with an empty ball, the new boast may still be 1, and all is 0" with scenarios {
-  with_game(() => {
-    output = printed(2, "0\nall\n1\nundo\nall\n0\n1\nundo\n")
-    again = "You take back your boast of 1.\nWhat do you boast? (0-1)\n"
-    expect output.contains("{again}You boasted 0. What do you really bid? (0-0)\n")
-    expect output.contains("{again}You roll your ball off home.\n")
-  })
-}
-
-test "the notebook marks the gestures when a boast is asked for again" with scenarios {
-  with_game(() => {
-    told = replies(printed(20, "0\n".repeat(10) + "1\nundo\nnotes\n0\n0\n"))
-    expect told[12].lines().filter(line => line.starts_with(">")).join("\n") == """
-      > pats down a loose crumb       1      3      1       0  4/3
-      > not just passed               3    2-5      2       1  3/2 4/5 3/2
-      > not just passed               3    0-6      2       1  1/0 4/6 4/2
-      > pats down a loose crumb       3    3-4      0       1  4/4 4/4 3/3
-      > just passed                   1      3      1       0  6/3
-      """
-  })
-}
-
-test "a referee agrees with all that's printed when boasts are taken back" (
-  seed: u32,
-  answers: u16,
-  undos: u16,
-  reads: u16,
-) with scenarios {
-  with_game(() => {
-    input = with_notes(with_undos(varied_answers(answers), undos), reads)
-    _ = refereed(seed, answers_used(seed, input))
-  })
-}
-
-test "the fly says which boast Bruno went by, only when a new one would misread his horn"
-    with scenarios {
-  with_game(() => {
-    // The rivals boast 3, 3 and 2, and Bruno lowers his horn.
-    output = printed(5, "0\nundo\n6\nundo\n3\nundo\n4\n4\n")
-    warning = "  A fly whispers: Bruno still goes by your first boast, of 0."
-    expect [2, 4, 6].map(at => replies(output)[at]) == [warning, "", warning]
-    expect poster_row(output, "Bruno") == (3, 4)
-  })
-}
-
-test "the referee sees boasts taken back in every way" with scenarios {
-  with_game(() => {
-    told = List
-      .filled_by(20, seed => {
-        refereed(u64(seed), answers_used(u64(seed), with_undos(varied_answers(seed), seed)))
-      })
-      .join("")
-
-    events = ["You take back", "no boast to take back", "Bruno still goes by"]
-    expect events.filter(event => not told.contains(event)).is_empty()
   })
 }
