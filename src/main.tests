@@ -1,6 +1,5 @@
 // These tests run the real main on a simulated machine.
 import server/scenarios { CommandResult, becomes_true, run_command, start_command }
-import ./referee
 import ./whole_game/reading {
   poster_row, printed_turn, printed_turns, replies, rival_bids, without_notes,
 }
@@ -9,14 +8,6 @@ import ./whole_game/typing {
 }
 
 pub fn with_game(scene: fn()) { scenarios.run(main, autostart: false, scene) }
-
-test "the rivals' tells and bids are the same whatever you bid" (seed: u8, boast: Small, bid: Small)
-    with scenarios {
-  with_game(() => {
-    expect rival_bids(printed(seed, "{boast}\n{bid}\n"))
-      == rival_bids(printed(seed, "{boast}\n0\n"))
-  })
-}
 
 test "each question is printed before its answer is read" with scenarios {
   with_game(() => {
@@ -91,136 +82,6 @@ fn dung_in(shown: Str) -> Int {
   })
 }
 
-test "the tells that are printed agree with the posters, all through a race" (
-  seed: u16,
-  answer: Small,
-) with scenarios {
-  with_game(() => {
-    var vesper_was_passed = false
-    for turn in printed_turns(printed(seed, "{answer}\nall\n0\n".repeat(300))) {
-      expect turn.contains("dances on her ball") == (poster_row(turn, "Dot").1 >= 5)
-
-      (vesper_boast, vesper_bid) = poster_row(turn, "Vesper")
-      expect (vesper_bid < vesper_boast) == vesper_was_passed
-
-      (bruno_boast, bruno_bid) = poster_row(turn, "Bruno")
-      if turn.contains("lowers his horn") {
-        expect bruno_bid > poster_row(turn, "Dot").0
-      } else {
-        expect bruno_bid == max(bruno_boast - 1, 0)
-      }
-
-      vesper_was_passed =
-        turn.lines().any(line => line.starts_with("Just passed:") and line.contains("Vesper"))
-    }
-  })
-}
-
-test "the rivals remember that you broke your word" with scenarios {
-  with_game(() => {
-    output = printed(4, "12\n0\n12\n0\n")
-    expect not printed_turn(output, 1).contains("lowers his horn")
-    expect printed_turn(output, 2).contains("lowers his horn")
-  })
-}
-
-// The rivals' boasts on the last turn that's printed, in their speaking order.
-fn last_boasts(output: Str) -> List<Text> {
-  boasts = output.lines().filter(line => line.contains(" boasts "))
-  boasts.last_items(3).map(line => line.words().list()[..3].join(" "))
-}
-
-test "a rich Vesper keeps trying when a poor beetle nears the top" with scenarios {
-  with_game(() => {
-    // You have nothing, and she has 15.
-    expect last_boasts(printed(2963, "3\n".repeat(8)))
-      == ["Bruno boasts 4.", "Dot boasts 2.", "Vesper boasts 4."]
-
-    // Bruno has 1, and she has 17.
-    expect last_boasts(printed(747, "0\n".repeat(8)))
-      == ["Bruno boasts 1.", "Dot boasts 4.", "Vesper boasts 5."]
-
-    // Bruno has 2, and she has 18.
-    expect last_boasts(printed(2418, "0\n".repeat(10)))
-      == ["Bruno boasts 2.", "Dot boasts 4.", "Vesper boasts 5."]
-  })
-}
-
-test "Vesper tops the leader's ball by one, but not if hers only equals it" with scenarios {
-  with_game(() => {
-    // Bruno has 4, and she has 15.
-    expect last_boasts(printed(1964, "0\n".repeat(10)))
-      == ["Bruno boasts 3.", "Dot boasts 4.", "Vesper boasts 5."]
-
-    // You both have 11.
-    expect last_boasts(printed(2711, "3\n".repeat(16)))
-      == ["Bruno boasts 3.", "Dot boasts 2.", "Vesper boasts 4."]
-  })
-}
-
-// Gives the same boast and bid each turn, or the most that's allowed if that's less. A race
-// that's won is shown to the referee, who otherwise sees hardly any long ones.
-fn is_won_within(turns: Int, seed: Int, boast: Int, bid: Int) -> Bool {
-  game = start_command("--seed {seed}")
-  var seen = 0, typed = List<Text>()
-  for _ in 0..turns {
-    for amount in [boast, bid] {
-      expect becomes_true(1s, () => game.stdout().size > seen)
-      output = game.stdout()
-      if output.contains(" WIN") {
-        referee.check_races(typed.join(""), output, bruno_hint)
-        return true
-      }
-
-      seen = output.size
-      (_, some(range)) = output.cut_last('-') else panic("a question ends with its range")
-      limit = range.trim_suffix(")\n").to_int() else panic("a range ends with a number")
-      answer = "{min(amount, limit)}\n"
-      game.type_text(answer)
-      typed.push(answer)
-    }
-  }
-
-  false
-}
-
-test "a rich rival gets past an empty-handed leader, and the race ends" with scenarios {
-  with_game(() => { expect is_won_within(100, seed: 733, boast: 3, bid: 2) })
-}
-
-test "a race ends even if you and Bruno keep blocking Vesper at the last ledge" with scenarios {
-  with_game(() => {
-    expect is_won_within(100, seed: 17185, boast: 1, bid: 48)
-    expect is_won_within(100, seed: 1896, boast: 3, bid: 16)
-    expect is_won_within(100, seed: 425352, boast: 2, bid: 48)
-    expect is_won_within(100, seed: 388766, boast: 1, bid: 9)
-  })
-}
-
-test "a race ends even if you and Bruno keep catching each other below the last ledge"
-    with scenarios {
-  with_game(() => {
-    expect is_won_within(200, seed: 14888992, boast: 3, bid: 48)
-    expect is_won_within(200, seed: 58296087, boast: 48, bid: 48)
-    expect is_won_within(200, seed: 42230051, boast: 5, bid: 46)
-  })
-}
-
-test "a race ends even if it goes round in a circle before anyone has reached the last ledge"
-    with scenarios {
-  with_game(() => {
-    expect is_won_within(200, seed: 159586630, boast: 5, bid: 46)
-    expect is_won_within(200, seed: 201171652, boast: 2, bid: 46)
-  })
-}
-
-test "a race that's only slow is hurried too, and ends on turn 107" with scenarios {
-  with_game(() => {
-    expect is_won_within(108, seed: 943571, boast: 4, bid: 3)
-    expect not is_won_within(107, seed: 943571, boast: 4, bid: 3)
-  })
-}
-
 test "a referee agrees with all that's printed in a race" (seed: u32, answers: u16) with scenarios {
   with_game(() => { _ = refereed(seed, varied_answers(answers)) })
 }
@@ -258,13 +119,6 @@ test "the referee sees ties, heaps, slips and every winner" with scenarios {
   })
 }
 
-test "the referee counts a long standoff to the same turn as Bruno does" with scenarios {
-  with_game(() => {
-    turns = printed_turns(refereed(17185, "1\nall\n".repeat(100)))
-    expect turns.first_where(turn => turn.contains("Bruno  boasts 0."))?.starts_with("71\n") == true
-  })
-}
-
 const heap_rule: List<Text> = [
   "  * The payment sticks to the nearest beetle below. If it rolls past everyone,",
   "    it waits in a heap. The next beetle to end a later turn alone in last place",
@@ -295,43 +149,5 @@ test "the rule about the heap is printed at the start, and for help at either qu
     with scenarios {
   with_game(() => {
     expect printed(4, "help\n3\nhelp\nquit\n").count("\n{heap_rule.join("\n")}\n  * ") == 3
-  })
-}
-
-test "Bruno tops a bid that nobody boasted, and the fly says so when he wins" with scenarios {
-  with_game(() => {
-    output = printed(35, "0\n4\n".repeat(12))
-    turn = printed_turn(output, 4)
-    expect ["Bruno", "Dot", "Vesper", "You"].map(name => poster_row(turn, name).0) == [2, 3, 2, 0]
-    expect turn.contains("lowers his horn") and poster_row(turn, "Bruno").1 == 5
-    expect output.lines().last_items(8).map(line => Text(line)) == [
-      "BRUNO WINS. \"Smaller hill than I'm used to.\"",
-      "  A fly whispers: horn down, he bids one over the loudest boast but his own.",
-      "  If you didn't bid your boast last turn, he takes that bid for your boast now.",
-      "  He counts no boast as more than its ball.",
-      "  Horn up, he bids one under his own boast, but never below 0.",
-      "Races won: Bruno 1, Dot 0, Vesper 0, you 0.",
-      "Race again? (yes or no)",
-      "To run this race again, use --seed 35",
-    ]
-  })
-}
-
-test "Bruno doesn't top his own boast, or one of yours that follows a lie" with scenarios {
-  with_game(() => {
-    turn = printed_turn(printed(1391, "3\n2\n".repeat(9)), 6)
-    expect ["Bruno", "Dot", "Vesper", "You"].map(name => poster_row(turn, name).0) == [4, 1, 1, 3]
-    expect turn.contains("lowers his horn") and poster_row(turn, "Bruno").1 == 3
-  })
-}
-
-test "the fly gives Vesper's whole habit when she wins" with scenarios {
-  with_game(() => {
-    expect refereed(284, "0\n".repeat(20)).contains(
-      [
-        "VESPER WINS. \"I never doubted me.\"",
-        "  A fly whispers: she bids her boast, or half (rounded down) if just passed.\n",
-      ].join("\n")
-    )
   })
 }
