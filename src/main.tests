@@ -32,6 +32,12 @@ test "a mistake or a call for help asks again, and changes nothing" with scenari
   })
 }
 
+test "an answer may have a sign or a leading zero, and end in CR LF or in nothing" with scenarios {
+  with_game(() => {
+    expect printed(4, "?\r\n+3\r\n010") == printed(4, "help\n3\n10\n")
+  })
+}
+
 test "quitting, or the end of the input, leaves the race" with scenarios {
   with_game(() => {
     expect printed(5, each("", "3\n", "q\n3\n", "3\nquit\n"))
@@ -52,5 +58,12 @@ test "a bad option is refused" with scenarios {
   with_game(() => {
     expect run_command("--seed dung").exit_code == 2
     expect run_command("--help").stdout.contains("--seed")
+  })
+}
+
+test "a seed that's too large is refused" with scenarios {
+  with_game(() => {
+    ended = run_command("--seed 18446744073709551616")
+    expect ended.exit_code == 2 and ended.stdout == "" and ended.stderr.contains("--seed")
   })
 }

@@ -2,7 +2,7 @@
 import server/scenarios { becomes_true, start_command }
 import ../main { with_game }
 import ../referee
-import ./reading { printed_turns }
+import ./reading { printed_turn, printed_turns }
 import ./typing { bruno_hint, refereed }
 
 // Gives the same boast and bid each turn, or the most that's allowed if that's less. A race
@@ -80,6 +80,16 @@ test "a race that's only slow is hurried too, and ends on turn 107" with scenari
 
 test "the referee counts a long standoff to the same turn as Bruno does" with scenarios {
   with_game(() => {
-    expect turns_with_no_boast(refereed(17185, "1\nall\n".repeat(100))).first() == 71
+    output = refereed(17185, "1\nall\n".repeat(100))
+    expect turns_with_no_boast(output) == [71, 72]
+    expect printed_turn(output, 72).contains("VESPER WINS")
+  })
+}
+
+test "Bruno boasts 0 from turn 101 until the race is over" with scenarios {
+  with_game(() => {
+    output = refereed(943571, "4\n3\n".repeat(107))
+    expect turns_with_no_boast(output) == [101, 102, 103, 104, 105, 106, 107]
+    expect printed_turn(output, 107).contains("BRUNO WINS")
   })
 }

@@ -72,6 +72,34 @@ test "the referee sees ties, heaps, slips and every winner" with scenarios {
   })
 }
 
+test "a climber who is caught at the top slips back, and the race goes on" with scenarios {
+  with_game(() => {
+    bids = [0, 0, 0, 2, 0, 0, 0, 0, 3, 1, 1, 1, 1, 1, 1, 1, 3, 5, 7]  // Each follows a boast of 1.
+    output = printed(2459, bids.map(bid => "1\n{bid}\n").join("") + "27\n2\n")
+    expect printed_turn(output, 20).ends_with("""
+      Bruno climbs to the top, winning the tie.
+      The payment of 2 tumbles down and sticks to Dot.
+      Caught by you! Bruno slips back to ledge 4.
+      Caught by Bruno! You slip back to ledge 3.
+      You scoop up the heap of 15, as the straggler.
+      Just passed: you.
+
+      """)
+    expect printed_turn(output, 21).contains(`    4 ▒▒▒\__ Bruno •4  Dot •2  Vesper ·0`)
+    expect not output.contains(" WIN")
+  })
+}
+
+test "the poster gives each piece three columns, then two, then one, as amounts grow"
+    with scenarios {
+  with_game(() => {
+    output = printed(348, "12\n0\n12\n0\n14\n0\n19\n0\n25\n0\n")
+    (turn, boast, columns) = each((3, 14, 3), (4, 19, 2), (5, 25, 1))
+    expect printed_turn(output, turn)
+      .contains("  You    boast {boast} {"░".repeat(boast * columns)} bluff\n")
+  })
+}
+
 test "a climber who is still alone in last place misses the heap, as the rules say" with scenarios {
   with_game(() => {
     output = printed(1293, "3\n2\n".repeat(15))

@@ -34,6 +34,18 @@ test "the rivals' bids stand, though the new boast would have changed them" with
   })
 }
 
+test "a boast that's taken back can still decide the turn" with scenarios {
+  with_game(() => {
+    expect printed(4, "2\n2\n").contains("Dot climbs to ledge 1.\n")
+
+    // The 12 scares Dot off.
+    bluffed = printed(4, "12\nundo\n2\n2\n")
+    expect ["Bruno", "Dot", "Vesper", "You"].map(name => poster_row(bluffed, name))
+      == [(3, 2), (4, 0), (2, 2), (2, 2)]
+    expect bluffed.contains("Vesper climbs to ledge 1, winning the tie.\n")
+  })
+}
+
 test "the new boast wins a tie, and is the one that the notebook counts" with scenarios {
   with_game(() => {
     var game = Session(8, "0\n UNDO \n4\n")
