@@ -38,7 +38,7 @@ fn bid_from_tells(now: Hill, boasts: Boasts, boast: Dung, bids: Sealed, last: Pl
   choices = List.filled_by(now.ball(:you) + 1, bid => bid)
   choices.max_by(bid => guesses.sum(guess => {
     dot = if now.ledge(:dot) == summit - 1 { now.ball(:dot) } else { min(guess, now.ball(:dot)) }
-    imagined = plays([boast, boasts.dot, boasts.vesper, boasts.bruno], [bid, dot, vesper, bruno])
+    imagined = plays([boasts.bruno, boasts.dot, boasts.vesper, boast], [bruno, dot, vesper, bid])
     standing(now.settle(imagined).hill)
   })) else panic("a bid of 0 is always possible")
 }

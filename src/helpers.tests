@@ -1,4 +1,4 @@
-// Arrays list the beetles in the order you, Dot, Vesper, Bruno.
+// Arrays list the beetles in the order Bruno, Dot, Vesper, you.
 import ./hill { Dung, Hill, Play, Plays }
 
 pub const legend = "under: bid under own boast. topped: bid over all other boasts. > applies now."

@@ -1,15 +1,13 @@
 // The rules of the race: who climbs, who slips, and where the dung goes.
 
+// The beetles, in the order in which they boast. Every array of them, and all that's printed, is in
+// this order. It also settles dead heats. You have the last word, so you lose those.
 pub table Beetle | title: Str {
-  you            | "You"
+  bruno          | "Bruno"
   dot            | "Dot"
   vesper         | "Vesper"
-  bruno          | "Bruno"
+  you            | "You"
 }
-
-// The order in which the beetles boast, which also settles dead heats. You have the last word, so
-// you lose those.
-pub const speaking_order: [Beetle; 4] = [:bruno, :dot, :vesper, :you]
 
 pub const summit = 5
 pub const starting_ball = 12
@@ -111,7 +109,7 @@ pub fn Hill.winner(self) -> Beetle? {
 // Equal bids go to the loudest boast that was kept, and then to the beetle who is lower on the
 // hill.
 fn Hill.highest_bidder(self, plays: Plays) -> Beetle {
-  speaking_order.max_by(beetle => {
+  Beetle.all.max_by(beetle => {
     play = plays.by(beetle)
     kept_boast = if play.is_under_boast() { -1 } else { play.boast }
     (play.bid, kept_boast, -@ledge(beetle))
@@ -121,7 +119,7 @@ fn Hill.highest_bidder(self, plays: Plays) -> Beetle {
 // The payment falls after the climb, so the ledge that the climber has just left is below her. If
 // several beetles share the nearest ledge, it sticks to the one with the smallest ball.
 fn Hill.nearest_below(self, climber: Beetle) -> Beetle? {
-  below = speaking_order.filter(beetle => beetle != climber and @ledge(beetle) <= @ledge(climber))
+  below = Beetle.all.filter(beetle => beetle != climber and @ledge(beetle) <= @ledge(climber))
   below.max_by(beetle => (@ledge(beetle), -@ball(beetle)))
 }
 
@@ -135,7 +133,7 @@ spec fn one_if(condition: Bool) -> Int {
   if condition { 1 } else { 0 }
 }
 
-// The tie-breaks as the rules give them. These don't use `speaking_order`, so that they check it.
+// The tie-breaks as the rules give them. These don't use the order of `Beetle`, so they check it.
 spec fn boasts_before(one: Beetle, other: Beetle) -> Bool {
   match one {
     :bruno => other != :bruno

@@ -12,11 +12,11 @@ fn Notebook.marked(self, scene: Scene) -> List<Text> {
   rows.map(row => Text(row[2..27].trim()))
 }
 
-fn all_rivals_passed() -> Hill { hill_after([[1, 0, 0, 0]]) }
+fn all_rivals_passed() -> Hill { hill_after([[0, 0, 0, 1]]) }
 
 fn seven_turns() -> Notebook {
   var notes = Notebook.new()
-  notes.enter(Hill.new(), all_do("dances on her ball, humming"), plays([7, 1, 4, 4], [0, 5, 4, 4]))
+  notes.enter(Hill.new(), all_do("dances on her ball, humming"), plays([4, 1, 4, 7], [4, 5, 4, 0]))
   notes.watch_dot(all_rivals_passed(), "snorts", 2, 0)
   notes.watch_dot(Hill.new(), "hops up and dances on her ball", 3, 6)
   notes.watch_dot(all_rivals_passed(), "dances on her ball, twice around", 4, 5)
@@ -67,9 +67,9 @@ test "gestures go by how often they were seen, and then alphabetically" {
 
 test "a bid has topped if it's above the other three boasts, whatever her own was" {
   expect entry_for(:dot, plays([4, 9, 4, 4], [9, 5, 9, 9])).has_topped
-  expect not entry_for(:dot, plays(each([5, 1, 4, 4], [4, 1, 5, 4], [4, 1, 4, 5]), [
-    0, 5, 0, 0,
-  ])).has_topped
+
+  boasts: [Dung; 4] = each([5, 1, 4, 4], [4, 1, 5, 4], [4, 1, 4, 5])
+  expect not entry_for(:dot, plays(boasts, [0, 5, 0, 0])).has_topped
 }
 
 test "the widest rows keep their columns apart, and fit in 80" {

@@ -4,7 +4,7 @@
 // covers the first two rows. The blue bar of her bid is printed one row lower and one column to the
 // right, so the inks mix to purple in the second row.
 import colors { ColorSupport }
-import ./hill { Beetle, Plays, speaking_order, total_dung }
+import ./hill { Beetle, Plays, total_dung }
 
 // Each ink's code among 256 colors, and as a foreground among 16.
 table Ink | of_256: Int | of_16: Int {
@@ -73,7 +73,7 @@ pub fn lines(plays: Plays, support: ColorSupport) -> List<Text> {
   largest = plays.all.map(play => max(play.boast, play.bid)).max() else panic("four plays")
   piece = if largest * widest_piece <= widest_bar { widest_piece } else { widest_bar / largest }
 
-  speaking_order.flat_map(beetle => {
+  Beetle.all.flat_map(beetle => {
     play = plays.by(beetle)
     (upper, lower) = bars(play.boast * piece, play.bid * piece)
     boast = paint("boast " + "{play.boast}".pad_start(2), :pink, none, support)

@@ -1,7 +1,7 @@
 import ./helpers { honest, plays }
 
 test "without color, the bars overlap in shades" {
-  expect lines(plays([0, 3, 6, 4], [2, 0, 2, 4]), :plain).join("\n") == """
+  expect lines(plays([4, 3, 6, 0], [4, 0, 2, 2]), :plain).join("\n") == """
       Bruno  boast  4 ░▓▓▓▓▓▓▓▓▓▓▓▄
                bid  4  ▀▀▀▀▀▀▀▀▀▀▀▀
       Dot    boast  3 ░░░░░░░░░ bluff
@@ -22,7 +22,7 @@ test "the boast is pink, the bid is blue, and they mix to purple" {
 }
 
 test "the widest bar shrinks to fit" {
-  expect lines(honest([48, 0, 0, 0]), :plain)[7] == "           bid 48  " + "▀".repeat(48)
+  expect lines(honest([0, 0, 0, 48]), :plain)[7] == "           bid 48  " + "▀".repeat(48)
 }
 
 test "every poster fits in 80 columns, with bars in proportion" (revealed: Plays) {
@@ -30,7 +30,7 @@ test "every poster fits in 80 columns, with bars in proportion" (revealed: Plays
   expect poster.all(line => line.char_count() <= 80)
 
   var amounts = List<(Int, Int)>()  // each with the columns that it was drawn in
-  for row, beetle in speaking_order {
+  for row, beetle in Beetle.all {
     play = revealed.by(beetle)
     amounts.push((play.boast, poster[2 * row].count("░") + poster[2 * row].count("▓")))
     amounts.push((play.bid, poster[2 * row + 1].count("▀")))

@@ -11,27 +11,27 @@ pub const big_bid = 5
 // more.
 const most_extra = 3
 
-// The rivals, in their speaking order.
+// The rivals, in the order of `Beetle`.
 pub table Rival | beetle: Beetle {
   bruno         | :bruno
   dot           | :dot
   vesper        | :vesper
 }
 
-pub data Boasts { dot: Dung, vesper: Dung, bruno: Dung }
+pub data Boasts { bruno: Dung, dot: Dung, vesper: Dung }
 
 pub fn Boasts.by(self, rival: Rival) -> Dung {
   match rival {
+    :bruno => @bruno
     :dot => @dot
     :vesper => @vesper
-    :bruno => @bruno
   }
 }
 
 // Vesper can only bid under a boast of at least 1. Any other boast has to be within its ball.
 pub fn Boasts.are_possible(self, hill: Hill) -> Bool {
-  @dot <= hill.ball(:dot)
-    and @bruno <= hill.ball(:bruno)
+  @bruno <= hill.ball(:bruno)
+    and @dot <= hill.ball(:dot)
     and if hill.was_passed(:vesper) {
       1 <= @vesper <= hill.boast_limit(:vesper)
     } else {
@@ -45,7 +45,7 @@ pub type Gesture = dance | lowered_horn | fidget
 type Move { bid: Dung, gesture: Gesture = :fidget }
 
 // The rivals' bids, which other modules can only learn by committing yours.
-pub type Sealed { boasts: Boasts, dot: Move, vesper: Move, bruno: Move }
+pub type Sealed { boasts: Boasts, bruno: Move, dot: Move, vesper: Move }
 
 fn is_one_from_the_top(hill: Hill, beetle: Beetle) -> Bool { hill.ledge(beetle) == summit - 1 }
 
@@ -109,6 +109,7 @@ pub fn boast(hill: Hill, edit rng: Rng) -> Boasts {
   // Bruno boasts 0 while the race has dragged on, and otherwise only with an empty ball.
   claim (result.bruno == 0) == (hill.has_dragged_on() or hill.ball(:bruno) == 0)
 
+  // Vesper draws on `rng` first, then Dot, then Bruno. Reordering them would change how seeds play.
   var vesper = budget(hill, :vesper, edit rng)
   if hill.was_passed(:vesper) {
     vesper = min(hill.boast_limit(:vesper), vesper + rng.between(1, 3))
@@ -119,7 +120,7 @@ pub fn boast(hill: Hill, edit rng: Rng) -> Boasts {
   // Bruno's habits are so regular that a player who repeats herself can catch him again and again,
   // and the race goes round in a circle. Once it has dragged on he boasts 0, which can't be caught.
   bruno = if hill.has_dragged_on() { 0 } else { min(hill.ball(:bruno), rng.between(2, 4)) }
-  Boasts { dot, vesper, bruno }
+  Boasts { bruno, dot, vesper }
 }
 
 // The rivals take you at your word, unless you broke it last turn. Then they expect the same bid
@@ -225,17 +226,18 @@ pub fn seal(hill: Hill, boasts: Boasts, your_boast: Dung, your_last: Play?, edit
     if boasts.bruno == 0 { not result.reveal(play).is_caught(:bruno) }
   }
 
+  // Dot draws on `rng` before Bruno does. Swapping them would change how seeds play.
   expected = you_or_vesper(hill, boasts, your_boast, your_last)
   dot = dot_moves(hill, max(expected, boasts.bruno), edit rng)
   bruno = bruno_moves(hill, boasts.bruno, max(expected, boasts.dot), edit rng)
-  Sealed { boasts, dot, vesper: vesper_moves(hill, boasts.vesper), bruno }
+  Sealed { boasts, bruno, dot, vesper: vesper_moves(hill, boasts.vesper) }
 }
 
 pub fn Sealed.gesture(self, rival: Rival) -> Gesture {
   match rival {
+    :bruno => @bruno.gesture
     :dot => @dot.gesture
     :vesper => @vesper.gesture
-    :bruno => @bruno.gesture
   }
 }
 
@@ -249,10 +251,10 @@ pub fn Sealed.would_horn_mislead(self, hill: Hill, new_boast: Dung, your_last: P
 pub fn Sealed.reveal(self, yours: Play) -> Plays {
   claim result.by(:you) == yours
 
+  bruno = Play { boast: @boasts.bruno, bid: @bruno.bid }
   dot = Play { boast: @boasts.dot, bid: @dot.bid }
   vesper = Play { boast: @boasts.vesper, bid: @vesper.bid }
-  bruno = Play { boast: @boasts.bruno, bid: @bruno.bid }
-  Plays { all: [yours, dot, vesper, bruno] }
+  Plays { all: [bruno, dot, vesper, yours] }  // This is the order of `Beetle`.
 }
 
 pub proof fn rivals_never_peek(

@@ -1,13 +1,13 @@
 import ./helpers { hill_after }
 
-const quiet = Boasts { dot: 1, vesper: 1, bruno: 2 }
+const quiet = Boasts { bruno: 2, dot: 1, vesper: 1 }
 const idle = Play { boast: 0, bid: 0 }
 
 test "Vesper keeps her word until she's passed, and then bids half" {
   var rng = random.new(1)
   boasts = Boasts { ..quiet, vesper: 7 }
   expect seal(Hill.new(), boasts, 0, none, edit rng).reveal(idle).by(:vesper).bid == 7
-  expect seal(hill_after([[3, 0, 0, 0]]), boasts, 0, none, edit rng).reveal(idle).by(:vesper).bid
+  expect seal(hill_after([[0, 0, 0, 3]]), boasts, 0, none, edit rng).reveal(idle).by(:vesper).bid
     == 3
 }
 
@@ -43,14 +43,14 @@ test "one ledge from the top, Dot dances and bids her whole ball" {
 
 test "a richer rival outbids all that a beetle near the top could pay" {
   var rng = random.new(each(0..20))
-  nearly = hill_after([[1, 0, 0, 0], [1, 0, 0, 0], [1, 0, 0, 0], [1, 0, 0, 0]])
+  nearly = hill_after([[0, 0, 0, 1], [0, 0, 0, 1], [0, 0, 0, 1], [0, 0, 0, 1]])
   expect boast(nearly, edit rng).vesper == 9
 }
 
 test "all three rivals keep trying when the beetle near the top has nothing" {
   var rng = random.new(each(0..20))
-  nearly = hill_after([[3, 0, 0, 0], [3, 0, 0, 0], [3, 0, 0, 0], [3, 0, 0, 0]])
-  expect Beetle.all.map(beetle => nearly.ball(beetle)) == [0, 15, 15, 18]
+  nearly = hill_after([[0, 0, 0, 3], [0, 0, 0, 3], [0, 0, 0, 3], [0, 0, 0, 3]])
+  expect Beetle.all.map(beetle => nearly.ball(beetle)) == [18, 15, 15, 0]
   expect boast(nearly, edit rng).vesper == 4
 
   bids = seal(nearly, Boasts { ..quiet, vesper: 4 }, 0, none, edit rng)
@@ -60,7 +60,7 @@ test "all three rivals keep trying when the beetle near the top has nothing" {
 
 test "after being passed, Vesper pads what she's ready to spend on a poor leader, and bids half" {
   var rng = random.new(each(0..20))
-  passed = hill_after([[3, 0, 0, 0], [3, 0, 0, 0], [3, 0, 0, 0], [3, 0, 0, 0], [0, 0, 0, 0]])
+  passed = hill_after([[0, 0, 0, 3], [0, 0, 0, 3], [0, 0, 0, 3], [0, 0, 0, 3], [0, 0, 0, 0]])
   expect passed.ball(:you) == 0 and passed.ball(:vesper) == 15
 
   boasts = boast(passed, edit rng)

@@ -1,5 +1,5 @@
 // Draws the hill, and tells what happened in a turn.
-import ./hill { Beetle, Dung, Hill, Ledge, Outcome, Plays, speaking_order, summit }
+import ./hill { Beetle, Dung, Hill, Ledge, Outcome, Plays, summit }
 
 table ball_glyph(ball: Dung) -> Str {
   0     => "·"
@@ -11,7 +11,7 @@ fn ledge_line(now: Hill, ledge: Ledge) -> Text {
   label = if ledge == summit { "TOP" } else { "{ledge}" }
   slope = if ledge == summit { "⚑__" } else { "▒▒▒".repeat(summit - ledge) + `\__` }
   var line = "{label.pad_start(5)} {slope}"
-  for beetle in speaking_order.filter(beetle => now.ledge(beetle) == ledge) {
+  for beetle in Beetle.all.filter(beetle => now.ledge(beetle) == ledge) {
     name = if beetle == :you { "YOU" } else { beetle.title }
     line.add(" {name} {ball_glyph(now.ball(beetle))}{now.ball(beetle)} ")
   }
@@ -35,7 +35,7 @@ pub fn object(beetle: Beetle) -> Str {
 
 // As in "Bruno, Dot and you".
 fn listed(beetles: [Beetle]) -> Text {
-  names = speaking_order.filter(beetle => beetles.has(beetle)).map(beetle => object(beetle))
+  names = beetles.map(beetle => object(beetle))
   if names.size < 2 { return names.join("") }
   names[..names.size - 1].join(", ") + " and " + names[names.size - 1]
 }
@@ -71,7 +71,7 @@ pub fn turn_lines(before: Hill, plays: Plays, outcome: Outcome) -> List<Text> {
     payment_line(plays.by(outcome.climber).bid, outcome.fed),
   ]
 
-  for liar in speaking_order.filter(beetle => plays.is_caught(beetle)) {
+  for liar in Beetle.all.filter(beetle => plays.is_caught(beetle)) {
     told.push(slip_line(before, plays, outcome, liar))
   }
 

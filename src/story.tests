@@ -5,7 +5,7 @@ fn told(before: Hill, revealed: Plays) -> List<Text> {
 }
 
 test "the hill shows each beetle's ledge and ball" {
-  expect hill_lines(hill_after([[0, 12, 0, 0], [0, 0, 0, 1], [5, 0, 0, 0], [3, 0, 0, 0]])) == [
+  expect hill_lines(hill_after([[0, 12, 0, 0], [1, 0, 0, 0], [0, 0, 0, 5], [0, 0, 0, 3]])) == [
     `  TOP ⚑__`,
     `    4 ▒▒▒\__`,
     `    3 ▒▒▒▒▒▒\__`,
@@ -24,7 +24,7 @@ test "a climb, and whom it feeds and passes" {
 }
 
 test "a tie, and liars who are caught" {
-  expect told(hill_after([[1, 0, 0, 0]]), plays([3, 0, 2, 0], [0, 0, 0, 0])) == [
+  expect told(hill_after([[0, 0, 0, 1]]), plays([0, 0, 2, 3], [0, 0, 0, 0])) == [
     "Bruno climbs to ledge 1, winning the tie.",
     "It costs nothing at all.",
     "Caught by Bruno, Dot and you! Vesper skids about at the bottom.",
@@ -35,8 +35,8 @@ test "a tie, and liars who are caught" {
 
 // This takes two liars who are both one ledge from the top, which whole races hardly ever have.
 test "a climber who is caught at the top is told to have slipped back" {
-  both = hill_after(List.filled_by(8, turn => if turn < 4 { [1, 0, 0, 0] } else { [0, 1, 0, 0] }))
-  expect told(both, plays([5, 5, 0, 0], [2, 2, 0, 0])) == [
+  both = hill_after(List.filled_by(8, turn => if turn < 4 { [0, 0, 0, 1] } else { [0, 1, 0, 0] }))
+  expect told(both, plays([0, 5, 0, 5], [0, 2, 0, 2])) == [
     "Dot climbs to the top, winning the tie.",
     "The payment of 2 tumbles down and sticks to you.",
     "Caught by you! Dot slips back to ledge 4.",
@@ -46,13 +46,13 @@ test "a climber who is caught at the top is told to have slipped back" {
 }
 
 test "dung rolls to the bottom, and a straggler picks it up" {
-  behind = hill_after([[0, 1, 0, 0], [0, 0, 1, 0], [0, 0, 0, 1]])
-  expect told(behind, honest([4, 0, 0, 0]))
+  behind = hill_after([[0, 1, 0, 0], [0, 0, 1, 0], [1, 0, 0, 0]])
+  expect told(behind, honest([0, 0, 0, 4]))
     == ["You climb to ledge 1.", "The payment of 4 rolls past everyone, and waits at the bottom."]
 
-  waiting = behind.settle(honest([4, 0, 0, 0])).hill
+  waiting = behind.settle(honest([0, 0, 0, 4])).hill
   expect hill_lines(waiting)[5].ends_with(`\__ (heap: 4)`)
-  expect told(waiting, plays([1, 3, 2, 0], [1, 1, 2, 0]))
+  expect told(waiting, plays([0, 3, 2, 1], [0, 1, 2, 1]))
     .has("Dot scoops up the heap of 4, as the straggler.")
 }
 

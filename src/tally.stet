@@ -1,5 +1,5 @@
 // Counts the races that each beetle has won.
-import ./hill { Beetle, speaking_order }
+import ./hill { Beetle }
 import ./story
 
 pub type Tally { wins: [Size; 4] }
@@ -23,7 +23,7 @@ pub fn Tally.add(edit self, winner: Beetle) {
 }
 
 pub fn Tally.line(self) -> Text {
-  counts = speaking_order.map(beetle => "{story.object(beetle)} {@won_by(beetle)}")
+  counts = Beetle.all.map(beetle => "{story.object(beetle)} {@won_by(beetle)}")
   "Races won: {counts.join(", ")}."
 }
 

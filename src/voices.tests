@@ -15,7 +15,7 @@ test "every wording of a tell has one name, and each fidget has its own" {
 }
 
 test "Vesper complains about being passed only when she has been" {
-  now = hill_after([each([1, 0, 0, 0], [0, 0, 1, 0])])
+  now = hill_after([each([0, 0, 0, 1], [0, 0, 1, 0])])
   expect boast_line(now, :vesper, 3, each(0..50)).lower_ascii().contains("pass")
     == now.was_passed(:vesper)
 }
@@ -33,7 +33,7 @@ test "a boast gives its amount, and fits in 80 columns" (
 
 test "a rival doesn't repeat a taunt within five turns" {
   rival = each(Rival.all)
-  now = hill_after([each([1, 0, 0, 0], [0, 0, 1, 0])])
+  now = hill_after([each([0, 0, 0, 1], [0, 0, 1, 0])])
   first = each(0..10)
   expect Set.of(List.filled_by(5, turn => boast_line(now, rival, 3, first + turn))).size == 5
 }

@@ -4,7 +4,7 @@ import ../main { with_game }
 import ./reading { poster_row, printed_turn, printed_turns, rival_bids }
 import ./typing { Small, idle, idle_race, printed, refereed }
 
-// The rivals' boasts on the last turn that's printed, in their speaking order.
+// The rivals' boasts on the last turn that's printed.
 fn last_boasts(output: Str) -> List<Text> {
   boasts = output.lines().filter(line => line.contains(" boasts "))
   boasts.last_items(3).map(line => line.words().list()[..3].join(" "))
