@@ -28,13 +28,14 @@ fn bid_from_tells(now: Hill, boasts: Boasts, boast: Dung, bids: Sealed, last: Pl
   expected = if last is some(play) and play.bid != play.boast { play.bid } else { boast }
   loudest = max(min(expected, now.ball(:you)), min(boasts.vesper, now.ball(:vesper)))
   vesper = if now.was_passed(:vesper) { boasts.vesper / 2 } else { boasts.vesper }
-  bruno = match bids.gesture(:bruno) {
-    :lowered_horn => max(loudest, boasts.dot) + 1
-    :dance | :fidget => max(boasts.bruno - 1, 0)
+  bruno = if bids.tell(:bruno) == :lowered_horn {
+    max(loudest, boasts.dot) + 1
+  } else {
+    max(boasts.bruno - 1, 0)
   }
 
   big = max(big_bid, loudest + 1)
-  guesses: List<Int> = if bids.gesture(:dot) == :dance { [big, big + 1] } else { [0, 1, 2, 3] }
+  guesses: List<Int> = if bids.tell(:dot) == :dance { [big, big + 1] } else { [0, 1, 2, 3] }
   choices = List.filled_by(now.ball(:you) + 1, bid => bid)
   choices.max_by(bid => guesses.sum(guess => {
     dot = if now.ledge(:dot) == summit - 1 { now.ball(:dot) } else { min(guess, now.ball(:dot)) }

@@ -1,16 +1,12 @@
 // The player's notebook on the rivals. It's only ever given what has been printed.
+import ./gestures { Gesture, Gestures }
 import ./hill { Beetle, Dung, Hill, Play, Plays, total_dung }
 import ./rivals { Rival }
-import ./voices
 
 const most_latest = 3
 
-// What each rival was seen to do as she sealed her bid, in the words that were printed and in the
-// order of `Rival.all`.
-pub type Actions = [Text; 3]
-
 // What's in view as a question is asked, which decides the rows that are marked.
-pub type Scene = between_races | before_gestures(Hill) | after_gestures(Hill, Actions)
+pub type Scene = between_races | before_gestures(Hill) | after_gestures(Hill, Gestures)
 
 // One rival's part in one turn.
 data Entry { play: Play, has_topped: Bool }
@@ -40,7 +36,7 @@ type Row {
   claim every at in 0..@latest.size { @latest[at] == @entries[@seen - @latest.size + at].play }
 
 type Page {
-  by_gesture: Map<Text, Row> = Map(),
+  by_gesture: Map<Gesture, Row> = Map(),
   just_passed: Row = Row {},
   not_just_passed: Row = Row {},
 }
@@ -79,7 +75,7 @@ fn Row.add(edit self, entry: Entry) {
   if @latest.size > most_latest { _ = @latest.remove(0) }
 }
 
-spec fn Page.entries_for(self, gesture: Text) -> [Entry] {
+spec fn Page.entries_for(self, gesture: Gesture) -> [Entry] {
   if @by_gesture.get(gesture) is some(row) { row.entries } else { [] }
 }
 
@@ -87,12 +83,12 @@ spec fn Page.entries_for(self, gesture: Text) -> [Entry] {
 spec fn is_added(
   earlier: Page,
   later: Page,
-  gesture: Text,
+  gesture: Gesture,
   was_passed: Bool,
   entry: Entry,
 ) -> Bool {
   later.entries_for(gesture) == earlier.entries_for(gesture) + [entry]
-    and every other: Text {
+    and every other: Gesture {
       other == gesture or identical(later.by_gesture.get(other), earlier.by_gesture.get(other))
     }
     and if was_passed {
@@ -104,7 +100,7 @@ spec fn is_added(
     }
 }
 
-fn Page.add(edit self, gesture: Text, was_passed: Bool, entry: Entry) {
+fn Page.add(edit self, gesture: Gesture, was_passed: Bool, entry: Entry) {
   claim is_added(old self, self, gesture, was_passed, entry)
 
   @by_gesture.get_or_insert(gesture, Row {}).add(entry)
@@ -112,19 +108,19 @@ fn Page.add(edit self, gesture: Text, was_passed: Bool, entry: Entry) {
 }
 
 // Enters a turn whose bids have been shown. `before` is the hill that it began with.
-pub fn Notebook.enter(edit self, before: Hill, actions: Actions, plays: Plays) {
+pub fn Notebook.enter(edit self, before: Hill, seen: Gestures, plays: Plays) {
   claim every rival: Rival {
     is_added(
       (old self).pages[Int(rival)],
       @pages[Int(rival)],
-      voices.gesture_name(actions[Int(rival)]),
+      seen[Int(rival)],
       before.was_passed(rival.beetle),
       entry_for(rival, plays),
     )
   }
 
   for rival in Rival.all {
-    gesture = voices.gesture_name(actions[Int(rival)])
+    gesture = seen[Int(rival)]
     @pages[Int(rival)].add(gesture, before.was_passed(rival.beetle), entry_for(rival, plays))
   }
 }
@@ -136,10 +132,10 @@ fn Scene.was_passed(self, rival: Rival) -> Bool? {
   }
 }
 
-fn Scene.gesture(self, rival: Rival) -> Text? {
+fn Scene.gesture(self, rival: Rival) -> Gesture? {
   match self {
     :between_races | :before_gestures(_) => none
-    :after_gestures(_, actions) => voices.gesture_name(actions[Int(rival)])
+    :after_gestures(_, seen) => seen[Int(rival)]
   }
 }
 
@@ -162,8 +158,8 @@ fn Page.lines(self, rival: Rival, scene: Scene) -> List<Text> {
     columns(rival.beetle.title, "seen", "bids", "under", "topped", "latest boast/bid"),
   ]
 
-  for row in @by_gesture.entry_list().sorted_by(row => (-row.value.seen, row.key[..])) {
-    lines.push(row.value.line(row.key, scene.gesture(rival) == row.key))
+  for row in @by_gesture.entry_list().sorted_by(row => (-row.value.seen, row.key.key_words())) {
+    lines.push(row.value.line(row.key.key_words(), scene.gesture(rival) == row.key))
   }
 
   if @just_passed.seen > 0 {

@@ -1,9 +1,11 @@
 // Runs a race at the terminal.
+import arrays
 import colors { ColorSupport }
 import io
 import random { Rng }
+import ./gestures { Gesture, Gestures }
 import ./hill { Beetle, Dung, Hill, Play }
-import ./notebook { Actions, Notebook, Scene }
+import ./notebook { Notebook, Scene }
 import ./poster
 import ./prompt { Reply }
 import ./rivals { Rival, Sealed }
@@ -75,7 +77,7 @@ fn Race.ask_play(
   first_boast: Dung,
   bids: Sealed,
   notes: Notebook,
-  seen: Actions,
+  seen: Gestures,
 ) -> Play {
   // Only your last boast counts.
   claim if succeeds { is_last_boast(result.boast, first_boast) }
@@ -98,14 +100,19 @@ fn Race.ask_play(
   }
 }
 
-fn show_gestures(bids: Sealed, edit wording: Rng) -> Actions {
-  var actions: Actions = ["", "", ""]
-  for rival in Rival.all {
-    actions[Int(rival)] = voices.action_for(bids.gesture(rival), edit wording)
-    Console.print(voices.gesture_line(rival, actions[Int(rival)]))
+fn show_gestures(bids: Sealed, edit wording: Rng) -> Gestures {
+  // The notebook is given the result, so each gesture in it has to have been printed.
+  claim every rival: Rival {
+    any Gesture.line(gesture, maker, _) returned line {
+      maker == rival and gesture == result[Int(rival)] and Console.print(line) called
+    }
   }
 
-  actions
+  arrays.map(Rival.all, rival => {
+    gesture = Gesture(bids.tell(rival), edit wording)
+    Console.print(gesture.line(rival, edit wording))
+    gesture
+  })
 }
 
 fn Race.play_turn(edit self, edit input: io.Reader, edit notes: Notebook) {
@@ -177,10 +184,10 @@ fn Race.play_turn(edit self, edit input: io.Reader, edit notes: Notebook) {
   // this one is entered once, after its bids are shown, just as it was shown and settled.
   claim before prompt.ask_amount(_, _, _, _, read_out, _) { identical(read_out, old notes) }
   claim Notebook.enter.calls.size <= 1
-  claim before Notebook.enter(earlier, now, actions, plays) {
+  claim before Notebook.enter(earlier, now, entered, plays) {
     identical(earlier, old notes)
       and last show_gestures returned seen
-      and actions == seen
+      and entered == seen
       and last poster.lines(shown, _) returned _
       and plays == shown
       and last Hill.settle(settled_on, settled) returned _
@@ -203,15 +210,15 @@ fn Race.play_turn(edit self, edit input: io.Reader, edit notes: Notebook) {
 
   first_boast = ask_boast(edit input, before, notes, :before_gestures(before))
   bids = rivals.seal(before, boasts, first_boast, @your_last, edit @decisions)
-  actions = show_gestures(bids, edit @wording)
+  seen = show_gestures(bids, edit @wording)
 
-  plays = bids.reveal(@ask_play(edit input, first_boast, bids, notes, actions))
+  plays = bids.reveal(@ask_play(edit input, first_boast, bids, notes, seen))
   outcome = before.settle(plays)
   Console.print("")
   print_lines(poster.lines(plays, @support))
   print_lines(story.turn_lines(before, plays, outcome))
 
-  notes.enter(before, actions, plays)
+  notes.enter(before, seen, plays)
   @hill = outcome.hill
   @your_last = plays.by(:you)
   @turn += 1

@@ -39,10 +39,10 @@ pub fn Boasts.are_possible(self, hill: Hill) -> Bool {
     }
 }
 
-// What a rival is seen to do as she commits her bid. A fidget means nothing.
-pub type Gesture = dance | lowered_horn | fidget
+// What gives a rival's bid away as she seals it.
+pub type Tell = dance | lowered_horn
 
-type Move { bid: Dung, gesture: Gesture = :fidget }
+type Move { bid: Dung, tell: Tell? = none }
 
 // The rivals' bids, which other modules can only learn by committing yours.
 pub type Sealed { boasts: Boasts, bruno: Move, dot: Move, vesper: Move }
@@ -138,7 +138,7 @@ fn you_or_vesper(hill: Hill, boasts: Boasts, your_boast: Dung, your_last: Play?)
 // Dot either bids big, over all that she has heard, or tosses in next to nothing.
 fn dot_moves(hill: Hill, loudest: Dung, edit rng: Rng) -> Move {
   claim result.bid <= hill.ball(:dot)
-  claim result.gesture == if result.bid >= big_bid { :dance } else { :fidget }
+  claim result.tell == if result.bid >= big_bid { :dance } else { none }
 
   ball = hill.ball(:dot)
   worth = budget(hill, :dot, edit rng)
@@ -151,7 +151,7 @@ fn dot_moves(hill: Hill, loudest: Dung, edit rng: Rng) -> Move {
     min(ball, rng.between(0, 3))
   }
 
-  Move { bid, gesture: if bid >= big_bid { :dance } else { :fidget } }
+  Move { bid, tell: if bid >= big_bid { :dance } else { none } }
 }
 
 // Vesper keeps her word exactly, unless she has just been passed.
@@ -163,7 +163,7 @@ fn vesper_moves(hill: Hill, boasted: Dung) -> Move {
 fn bruno_moves(hill: Hill, boasted: Dung, loudest: Dung, edit rng: Rng) -> Move {
   worth = budget(hill, :bruno, edit rng)
   if loudest + 1 <= min(hill.ball(:bruno), worth + 1) {
-    Move { bid: loudest + 1, gesture: :lowered_horn }
+    Move { bid: loudest + 1, tell: :lowered_horn }
   } else {
     Move { bid: max(boasted - 1, 0) }
   }
@@ -181,12 +181,12 @@ pub fn seal(hill: Hill, boasts: Boasts, your_boast: Dung, your_last: Play?, edit
 
   // Nobody gives another's tell.
   claim every rival: Rival {
-    (rival == :dot or result.gesture(rival) != :dance)
-      and (rival == :bruno or result.gesture(rival) != :lowered_horn)
+    (rival == :dot or result.tell(rival) != :dance)
+      and (rival == :bruno or result.tell(rival) != :lowered_horn)
   }
 
   // Dot dances before every big bid, and at no other time.
-  claim (result.gesture(:dot) == :dance) == (plays.by(:dot).bid >= big_bid)
+  claim (result.tell(:dot) == :dance) == (plays.by(:dot).bid >= big_bid)
 
   // Vesper always lies after being passed, by half, and at no other time.
   claim (plays.by(:vesper).bid < boasts.vesper) == hill.was_passed(:vesper)
@@ -197,7 +197,7 @@ pub fn seal(hill: Hill, boasts: Boasts, your_boast: Dung, your_last: Play?, edit
   spec yours = if broke_word { your_last?.bid else 0 } else { your_boast }
   spec heard = max(min(yours, hill.ball(:you)), min(boasts.vesper, hill.ball(:vesper)))
   claim plays.by(:bruno).bid
-    == if result.gesture(:bruno) == :lowered_horn {
+    == if result.tell(:bruno) == :lowered_horn {
       1 + max(heard, boasts.dot)
     } else {
       max(boasts.bruno - 1, 0)
@@ -205,7 +205,7 @@ pub fn seal(hill: Hill, boasts: Boasts, your_boast: Dung, your_last: Play?, edit
 
   // He lowers it exactly when he has that much, and it's at most one over what he's ready to spend.
   claim last budget(hill, :bruno, _) returned worth
-    and (result.gesture(:bruno) == :lowered_horn)
+    and (result.tell(:bruno) == :lowered_horn)
       == (max(heard, boasts.dot) + 1 <= min(hill.ball(:bruno), worth + 1))
 
   // Dot stakes everything to finish. Otherwise her price is a big bid that tops what she expects.
@@ -233,11 +233,11 @@ pub fn seal(hill: Hill, boasts: Boasts, your_boast: Dung, your_last: Play?, edit
   Sealed { boasts, bruno, dot, vesper: vesper_moves(hill, boasts.vesper) }
 }
 
-pub fn Sealed.gesture(self, rival: Rival) -> Gesture {
+pub fn Sealed.tell(self, rival: Rival) -> Tell? {
   match rival {
-    :bruno => @bruno.gesture
-    :dot => @dot.gesture
-    :vesper => @vesper.gesture
+    :bruno => @bruno.tell
+    :dot => @dot.tell
+    :vesper => @vesper.tell
   }
 }
 
@@ -245,7 +245,7 @@ pub fn Sealed.gesture(self, rival: Rival) -> Gesture {
 // made after he sealed. You could work that out from what you've seen, so it gives nothing away.
 pub fn Sealed.would_horn_mislead(self, hill: Hill, new_boast: Dung, your_last: Play?) -> Bool {
   loudest = max(you_or_vesper(hill, @boasts, new_boast, your_last), @boasts.dot)
-  @bruno.gesture == :lowered_horn and @bruno.bid != loudest + 1
+  @bruno.tell == :lowered_horn and @bruno.bid != loudest + 1
 }
 
 pub fn Sealed.reveal(self, yours: Play) -> Plays {

@@ -22,14 +22,14 @@ test "Vesper lies after being passed even with an empty ball" {
 test "a loud boast scares Dot and Bruno off" {
   var rng = random.new(each(0..20))
   bids = seal(Hill.new(), quiet, 10, none, edit rng)
-  expect bids.gesture(:dot) == :fidget and bids.reveal(idle).by(:dot).bid <= 3
-  expect bids.gesture(:bruno) == :fidget and bids.reveal(idle).by(:bruno).bid == 1
+  expect bids.tell(:dot) is none and bids.reveal(idle).by(:dot).bid <= 3
+  expect bids.tell(:bruno) is none and bids.reveal(idle).by(:bruno).bid == 1
 }
 
 test "once you break your word, Bruno tops your last bid and not your boast" {
   var rng = random.new(each(0..20))
   bids = seal(Hill.new(), quiet, 10, Play { boast: 10, bid: 2 }, edit rng)
-  expect bids.gesture(:bruno) == :lowered_horn
+  expect bids.tell(:bruno) == :lowered_horn
   expect bids.reveal(idle).by(:bruno).bid == 3
 }
 
@@ -37,7 +37,7 @@ test "one ledge from the top, Dot dances and bids her whole ball" {
   var rng = random.new(each(0..20))
   nearly = hill_after([[0, 1, 0, 0], [0, 1, 0, 0], [0, 1, 0, 0], [0, 1, 0, 0]])
   bids = seal(nearly, quiet, 0, none, edit rng)
-  expect bids.gesture(:dot) == :dance
+  expect bids.tell(:dot) == :dance
   expect bids.reveal(idle).by(:dot).bid == 8
 }
 
@@ -54,8 +54,8 @@ test "all three rivals keep trying when the beetle near the top has nothing" {
   expect boast(nearly, edit rng).vesper == 4
 
   bids = seal(nearly, Boasts { ..quiet, vesper: 4 }, 0, none, edit rng)
-  expect bids.gesture(:dot) == :dance and 5 <= bids.reveal(idle).by(:dot).bid <= 6
-  expect bids.gesture(:bruno) == :lowered_horn and bids.reveal(idle).by(:bruno).bid == 5
+  expect bids.tell(:dot) == :dance and 5 <= bids.reveal(idle).by(:dot).bid <= 6
+  expect bids.tell(:bruno) == :lowered_horn and bids.reveal(idle).by(:bruno).bid == 5
 }
 
 test "after being passed, Vesper pads what she's ready to spend on a poor leader, and bids half" {

@@ -1,8 +1,6 @@
-// What the rivals are heard to say and seen to do. Only the wording is left to chance: each tell
-// always has the same key words, and no fidget has them.
-import random { Rng }
+// What the rivals and the fly are heard to say.
 import ./hill { Beetle, Dung, Hill }
-import ./rivals { Gesture, Rival, big_bid }
+import ./rivals { Rival, big_bid }
 
 const bruno_taunts: List<Text> = [
   "Mind the horn.",
@@ -45,31 +43,6 @@ const vesper_grudges: List<Text> = [
   "This too shall pass. I did not mean you.",
 ]
 
-const dances: List<Text> = [
-  "dances on her ball, humming",
-  "hops up and dances on her ball",
-  "dances on her ball, twice around",
-]
-
-const lowered_horns: List<Text> = [
-  "lowers his horn",
-  "snorts, and lowers his horn",
-  "lowers his horn, and paws the ground",
-]
-
-const fidgets: List<Text> = [
-  "sniffs the wind",
-  "cleans an antenna",
-  "pats down a loose crumb",
-  "squints at the summit",
-  "shoos a fly",
-  "counts legs, and gets six",
-  "hums",
-  "snorts",
-]
-
-fn pick(lines: [Text], edit rng: Rng) -> Text { rng.choice(lines) else panic("no list is empty") }
-
 // Each turn should take the next cue, so that a rival goes through her taunts before repeating one.
 pub fn boast_line(now: Hill, rival: Rival, boast: Dung, cue: Int) -> Text {
   taunts = match rival {
@@ -80,22 +53,6 @@ pub fn boast_line(now: Hill, rival: Rival, boast: Dung, cue: Int) -> Text {
 
   taunt = taunts[cue.floor_mod(taunts.size)]
   "  {rival.beetle.title.pad_end(6)} boasts {"{boast}.".pad_end(3)} \"{taunt}\""
-}
-
-pub fn action_for(gesture: Gesture, edit rng: Rng) -> Text {
-  match gesture {
-    :dance => pick(dances, edit rng)
-    :lowered_horn => pick(lowered_horns, edit rng)
-    :fidget => pick(fidgets, edit rng)
-  }
-}
-
-pub fn gesture_line(rival: Rival, action: Str) -> Text { "  {rival.beetle.title} {action}." }
-
-// What the notebook calls an action. Every wording of a tell has the same name.
-pub fn gesture_name(action: Text) -> Text {
-  if dances.has(action) { return "dances on her ball" }
-  if lowered_horns.has(action) { "lowers his horn" } else { action }
 }
 
 // Keeps the fly's hint about Bruno exact on a turn when you've changed the boast that he went by.
