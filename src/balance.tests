@@ -1,16 +1,9 @@
 // Plays whole races against the rivals, to check that they're short, close, and worth learning.
 import random { Rng }
+import /test/simulation { Finish, Player, Routine, View, race, race_on_seed }
 import ./helpers { plays }
-import ./hill { Beetle, Dung, Hill, Play, summit }
-import ./rivals { Boasts, Sealed, big_bid }
-
-type Style =
-  | wild                              // boasts and bids at random
-  | steady(boast: Dung, bid: Dung)    // does the same every turn, and ignores the tells
-  | stubborn(boast: Dung, bid: Dung)  // the same, even with an empty ball or one ledge to go
-  | reader                            // knows the tells
-
-type Finish { winner: Beetle, turns: Int }
+import ./hill { Beetle, Dung, Hill, lopsided_hill, summit, total_dung }
+import ./rivals { big_bid }
 
 // How good a position looks to the reader, who values a ledge at four pieces of dung.
 fn standing(now: Hill) -> Int {
@@ -24,7 +17,8 @@ fn standing(now: Hill) -> Int {
 }
 
 // Works out the rivals' bids from what a player can see, and picks the best reply.
-fn bid_from_tells(now: Hill, boasts: Boasts, boast: Dung, bids: Sealed, last: Play?) -> Dung {
+fn bid_from_tells(view: View) -> Dung {
+  View { now, boasts, your_boast: boast, bids, your_last: last } = view
   expected = if last is some(play) and play.bid != play.boast { play.bid } else { boast }
   loudest = max(min(expected, now.ball(:you)), min(boasts.vesper, now.ball(:vesper)))
   vesper = if now.was_passed(:vesper) { boasts.vesper / 2 } else { boasts.vesper }
@@ -44,38 +38,44 @@ fn bid_from_tells(now: Hill, boasts: Boasts, boast: Dung, bids: Sealed, last: Pl
   })) else panic("a bid of 0 is always possible")
 }
 
-fn race(style: Style, seed: Int) -> Finish {
-  var rng = random.new(seed), dice = random.stream(seed, 1)
-  var now = Hill.new(), your_last: Play? = none
-  for turn in 1..=200 {
-    ball = now.ball(:you)
-    boasts = rivals.boast(now, edit rng)
-    boast = match style {
-      :wild => dice.between(0, ball)
-      :steady(amount, _) => min(amount, ball)
-      :stubborn(amount, _) => min(amount, now.boast_limit(:you))
-      :reader => min(1, ball)
-    }
+// Boasts and bids at random.
+type Wild { dice: Rng }
 
-    bids = rivals.seal(now, boasts, boast, your_last, edit rng)
-    bid = match style {
-      :wild => dice.between(0, ball)
-      :steady(_, amount) => if now.ledge(:you) == summit - 1 { ball } else { min(amount, ball) }
-      :stubborn(_, amount) => min(amount, ball)
-      :reader => bid_from_tells(now, boasts, boast, bids, your_last)
-    }
+Wild is Player {
+  fn choose_boast(edit self, now: Hill) -> Dung { @dice.between(0, now.ball(:you)) }
+  fn choose_bid(edit self, view: View) -> Dung { @dice.between(0, view.now.ball(:you)) }
+}
 
-    now = now.settle(bids.reveal(Play { boast, bid })).hill
-    your_last = Play { boast, bid }
-    if now.winner() is some(winner) { return Finish { winner, turns: turn } }
+// Does the same every turn, and ignores the tells. Unlike a Routine, she's trying to win, so she
+// never boasts more than her ball, and bids all of it with one ledge to go.
+type Steady { boast: Dung, bid: Dung }
+
+Steady is Player {
+  fn choose_boast(edit self, now: Hill) -> Dung { min(@boast, now.ball(:you)) }
+
+  fn choose_bid(edit self, view: View) -> Dung {
+    if view.now.ledge(:you) == summit - 1 { view.now.ball(:you) } else { @bid }
   }
+}
 
-  panic("the race with seed {seed} never ended")
+// Knows the tells.
+type Reader {}
+
+Reader is Player {
+  fn choose_boast(edit self, now: Hill) -> Dung { min(1, now.ball(:you)) }
+  fn choose_bid(edit self, view: View) -> Dung { bid_from_tells(view) }
 }
 
 const races = 200
 
-fn finishes(style: Style) -> List<Finish> { List.filled_by(races, seed => race(style, seed)) }
+fn finishes<P: Player + Copy>(player: P) -> List<Finish> {
+  List.filled_by(races, seed => race_on_seed(player, seed))
+}
+
+// The wild player has new dice for each race.
+fn wild_finishes() -> List<Finish> {
+  List.filled_by(races, seed => race_on_seed(Wild { dice: random.stream(seed, 1) }, seed))
+}
 
 fn percent_won(results: [Finish], beetle: Beetle) -> Int {
   100 * results.count(finish => finish.winner == beetle) / races
@@ -83,22 +83,35 @@ fn percent_won(results: [Finish], beetle: Beetle) -> Int {
 
 // A turn takes a person about 15 seconds.
 test "a race takes about twenty turns, and every rival wins some" {
-  results = finishes(each(:wild, :steady(3, 3), :reader))
-  expect 15 * races <= results.sum(finish => finish.turns) <= 25 * races
-  expect results.all(finish => finish.turns <= 50)
-  expect Beetle.all.all(beetle => percent_won(results, beetle) > 0)
+  for results in [wild_finishes(), finishes(Steady { boast: 3, bid: 3 }), finishes(Reader {})] {
+    expect 15 * races <= results.sum(finish => finish.turns) <= 25 * races
+    expect results.all(finish => finish.turns <= 50)
+    expect Beetle.all.all(beetle => percent_won(results, beetle) > 0)
+  }
 }
 
 test "a player who has learned the tells wins most races" {
-  expect percent_won(finishes(:reader), :you) >= 70
+  expect percent_won(finishes(Reader {}), :you) >= 70
 }
 
 test "a player who ignores the tells loses most races" {
-  expect percent_won(finishes(:wild), :you) < 10
-  expect percent_won(finishes(:steady(each(0, 3, 6), each(0..=6))), :you) < 50
+  expect percent_won(wild_finishes(), :you) < 10
+  steady = Steady { boast: each(0, 3, 6), bid: each(0..=6) }
+  expect percent_won(finishes(steady), :you) < 50
 }
 
 test "repeating one boast and one bid doesn't stall a race" {
-  results = finishes(:stubborn(each(0, 3, 48), each(0, 1, 2, 3, 7, 16, 48)))
+  results = finishes(Routine { boast: each(0, 3, 48), bid: each(0, 1, 2, 3, 7, 16, 48) })
   expect results.count(finish => finish.turns > 100) == 0
+}
+
+// Seeds reach these hills too seldom for test/routines.stet to meet them, so this starts on them.
+test "no fixed routine stalls a race, even from a lopsided hill" (seed: u64, types_all: Bool) {
+  var rng = random.new(seed)
+  for boast in 0..=total_dung {
+    for bid in 0..=total_dung {
+      start = lopsided_hill(edit rng)
+      expect race(Routine { boast, bid, types_all }, start, edit rng) is not none
+    }
+  }
 }

@@ -1,9 +1,27 @@
 // Arrays list the beetles in the order Bruno, Dot, Vesper, you.
 import random { Rng }
 import ./helpers { honest, plays }
-import ./rivals
 
 fn Hill.passed(self) -> List<Beetle> { Beetle.all.filter(beetle => @was_passed(beetle)) }
+
+// A hill on which one ball, or the heap, has nearly all of the dung. The others have so little that
+// chance hardly moves their bids, which is what lets a race go round in a circle. It's for
+// balance.tests, which can't set a hill's fields.
+pub fn lopsided_hill(edit rng: Rng) -> Hill {
+  var ledges: [Ledge; 4] = [0; 4], balls: [Dung; 4] = [0; 4]
+
+  // This order means nothing, but any other would change the hill that each seed gives.
+  drawn = [Beetle.you, :dot, :vesper, :bruno]
+  for beetle in drawn {
+    ledges[Int(beetle)] = rng.below(summit)
+    balls[Int(beetle)] = rng.below(4)
+  }
+
+  var heap = rng.below(4)
+  rest = total_dung - balls.sum() - heap
+  if drawn.get(rng.below(5)) is some(hoarder) { balls[Int(hoarder)] += rest } else { heap += rest }
+  Hill { ledges, balls, heap, earlier_ledges: ledges }
+}
 
 test "the highest bidder climbs and pays, and the others keep their bids" {
   outcome = Hill.new().settle(honest([3, 2, 7, 1]))
@@ -114,50 +132,4 @@ test "a race has dragged on for good after 100 turns, wherever the beetles stand
   twice = once.settle(honest([0, 1, 0, 0])).hill
   expect not once.has_dragged_on() and twice.has_dragged_on()
   expect twice.settle(plays([0, 1, 1, 0], [0, 0, 1, 0])).hill.has_dragged_on()
-}
-
-// A hill on which one ball, or the heap, has nearly all of the dung. The others have so little that
-// chance hardly moves their bids, which is what lets a race go round in a circle.
-fn lopsided_hill(edit rng: Rng) -> Hill {
-  var ledges: [Ledge; 4] = [0; 4], balls: [Dung; 4] = [0; 4]
-
-  // This order means nothing, but any other would change the hill that each seed gives.
-  drawn = [Beetle.you, :dot, :vesper, :bruno]
-  for beetle in drawn {
-    ledges[Int(beetle)] = rng.below(summit)
-    balls[Int(beetle)] = rng.below(4)
-  }
-
-  var heap = rng.below(4)
-  rest = total_dung - balls.sum() - heap
-  if drawn.get(rng.below(5)) is some(hoarder) { balls[Int(hoarder)] += rest } else { heap += rest }
-  Hill { ledges, balls, heap, earlier_ledges: ledges }
-}
-
-// Repeats a boast and a bid, or the most that's allowed, until turn 200. With an empty ball, a
-// player who types `all` boasts 0, and one who types her limit boasts 1.
-fn stalls(start: Hill, routine: Play, types_all: Bool, edit rng: Rng) -> Bool {
-  var now = start, your_last: Play? = none
-  for _ in 1..200 {
-    boasts = rivals.boast(now, edit rng)
-    boast = min(routine.boast, if types_all { now.ball(:you) } else { now.boast_limit(:you) })
-    bid = min(routine.bid, now.ball(:you))
-    yours = Play { boast, bid }
-    now = now.settle(rivals.seal(now, boasts, boast, your_last, edit rng).reveal(yours)).hill
-    your_last = yours
-    if now.winner() is not none { return false }
-  }
-
-  true
-}
-
-// Seeds reach these hills too seldom for test/routines.stet to meet them, so this starts on them.
-test "no fixed routine stalls a race, even from a lopsided hill" (seed: u64, types_all: Bool) {
-  var rng = random.new(seed)
-  for boast in 0..=total_dung {
-    for bid in 0..=total_dung {
-      start = lopsided_hill(edit rng)
-      expect not stalls(start, Play { boast, bid }, types_all, edit rng)
-    }
-  }
 }

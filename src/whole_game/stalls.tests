@@ -6,7 +6,8 @@ import ./reading { printed_turn, printed_turns }
 import ./typing { bruno_hint, refereed }
 
 // Gives the same boast and bid each turn, or the most that's allowed if that's less. A race
-// that's won is shown to the referee, who otherwise sees hardly any long ones.
+// that's won is shown to the referee, who otherwise sees hardly any long ones. This doesn't use
+// test/simulation.stet, because it types at the real game, and goes by the limits that are printed.
 fn is_won_within(turns: Int, seed: Int, boast: Int, bid: Int) -> Bool {
   game = start_command("--seed {seed}")
   var seen = 0, typed = List<Text>()
