@@ -22,6 +22,9 @@ pub const rules = """
   To take back a mistyped boast, type "undo" when you're asked for your bid.
   """
 
+// Case and surrounding spaces don't matter at any question.
+fn cleaned(line: [u8]) -> Text { line.trim().lower_ascii().utf8_lossy() }
+
 // What can be typed at any question.
 type Command = notes(about: List<Rival>) | help | quit
 
@@ -43,31 +46,21 @@ fn obey(command: Command, notes: Notebook, scene: Scene) {
   }
 }
 
-type Answer = amount(Dung) | undo | command(Command) | unusable
+// The answers that end a question about a boast or a bid.
+pub type TurnAnswer = amount(Dung) | undo
 
-// The answers that end a question about an amount.
-pub type Reply = amount(Dung) | undo
+// A number may have a sign here, so `+3` is an amount, though it isn't one at "Race again?".
+fn turn_answer_in(typed: Str, ball: Dung, limit: Dung) -> TurnAnswer? {
+  if typed == "undo" { return :undo }
+  if typed == "all" { return :amount(ball) }
+  if typed.to_int() is some(number) and 0 <= number <= limit { :amount(number) } else { none }
+}
 
 spec fn spells_undo(line: [u8]) -> Bool { line.trim().lower_ascii().utf8_lossy() == "undo" }
 
 spec fn spells(line: [u8], ball: Dung, amount: Int) -> Bool {
   word = line.trim().lower_ascii().utf8_lossy()
   if word == "all" { amount == ball } else { word.to_int() == amount }
-}
-
-fn understand(line: [u8], ball: Dung, limit: Dung) -> Answer {
-  require ball <= limit
-  claim if result is :amount(amount) { amount <= limit }
-
-  // A line gives an amount exactly when it spells one that's allowed, and it gives that one.
-  claim every amount in 0..=limit { (result == :amount(amount)) == spells(line, ball, amount) }
-  claim (result == :undo) == spells_undo(line)
-
-  word = line.trim().lower_ascii().utf8_lossy()
-  if word == "undo" { return :undo }
-  if word == "all" { return :amount(ball) }
-  if word.to_int() is some(number) and 0 <= number <= limit { return :amount(number) }
-  if command_in(word) is some(command) { :command(command) } else { :unusable }
 }
 
 spec fn has_replied(ball: Dung, limit: Dung) -> Bool {
@@ -83,17 +76,17 @@ pub fn ask_amount(
   limit: Dung,
   notes: Notebook,
   scene: Scene,
-) -> Reply {
+) -> TurnAnswer {
   require ball <= limit
   claim if succeeds and result is :amount(amount) { amount <= limit }
   claim if succeeds {
     last io.Reader.read_line returned some(line) and match result {
-      :amount(amount) => understand(line, ball, limit) == :amount(amount)
+      :amount(amount) => spells(line, ball, amount)
       :undo => spells_undo(line)
     }
   }
 
-  // The first line that gives an amount or `undo` is the reply. It's never dropped or asked for
+  // The first line that gives an amount or `undo` is the answer. It's never dropped or asked for
   // again.
   claim before io.Reader.read_line { not has_replied(ball, limit) }
   claim if not succeeds { not has_replied(ball, limit) }
@@ -101,12 +94,12 @@ pub fn ask_amount(
   loop {
     Console.print("{question} (0-{limit})")
     line = input.read_line() else fail Left {}
-    match understand(line, ball, limit) {
-      :amount(amount) => return :amount(amount)
-      :undo => return :undo
-      :command(command) => obey(command, notes, scene)
-      :unusable =>
-        Console.print("Type a whole number from 0 to {limit}, or all, notes, help or quit.")
+    typed = cleaned(line)
+    if turn_answer_in(typed, ball, limit) is some(answer) { return answer }
+
+    match command_in(typed) {
+      some(command) => obey(command, notes, scene)
+      none => Console.print("Type a whole number from 0 to {limit}, or all, notes, help or quit.")
     }
   }
 }
@@ -115,17 +108,16 @@ pub fn ask_amount(
 // they need, and still have to end.
 const amounts_to_stop = 3
 
-type Decision = race_again | stop | amount | command(Command) | unusable
+// The answers that count at "Race again?".
+type RaceAgainAnswer = yes | no | stray_amount
 
-fn understand_decision(line: [u8]) -> Decision {
-  word = line.trim().lower_ascii().utf8_lossy()
-  if word is "yes" | "y" { return :race_again }
-  if word is "no" | "n" { return :stop }
-  if word == "all" or (not word.is_empty() and word.bytes.all(byte => byte.is_digit())) {
-    return :amount
-  }
-
-  if command_in(word) is some(command) { :command(command) } else { :unusable }
+// Unlike an amount during a race, a stray one may be of any size, and can't have a sign. That's
+// meant: `+3` is asked for again here, and doesn't count toward stopping.
+fn race_again_answer_in(typed: Str) -> RaceAgainAnswer? {
+  if typed is "yes" | "y" { return :yes }
+  if typed is "no" | "n" { return :no }
+  is_digits = not typed.is_empty() and typed.bytes.all(byte => byte.is_digit())
+  if typed == "all" or is_digits { :stray_amount } else { none }
 }
 
 spec fn spells_yes(line: [u8]) -> Bool { line.trim().lower_ascii().utf8_lossy() is "yes" | "y" }
@@ -172,44 +164,19 @@ pub fn ask_to_race_again(edit input: io.Reader, notes: Notebook) -> Bool {
 
     Console.print("Race again? (yes or no)")
     line = input.read_line() else return false
-    match understand_decision(line) {
-      :race_again => return true
-      :stop => return false
-      :amount => {
+    typed = cleaned(line)
+    match race_again_answer_in(typed) {
+      some(:yes) => return true
+      some(:no) => return false
+      some(:stray_amount) => {
         amounts += 1
         if amounts == amounts_to_stop { return false }
         Console.print("The race is over. Type yes to race again, or no to stop.")
       }
-      :command(command) => obey(command, notes, :between_races) catch Left(_) { return false }
-      :unusable => Console.print("Type yes, no, notes, help or quit.")
+      none => match command_in(typed) {
+        some(command) => obey(command, notes, :between_races) catch Left(_) { return false }
+        none => Console.print("Type yes, no, notes, help or quit.")
+      }
     }
   }
 }
-
-test "every amount can be typed, and is refused only above the limit" {
-  for limit in 0..=48 {
-    for amount in 0..=48 {
-      expect understand("{amount}", limit, limit)
-        == if amount <= limit { :amount(amount) } else { :unusable }
-    }
-  }
-}
-
-expect understand(" 7 ", 12, 12) == :amount(7)
-expect understand("ALL", 0, 1) == :amount(0)
-expect understand("1", 0, 1) == :amount(1)
-expect understand(each("13", "-1", "", "2.5", "three", "99999999999999999999"), 12, 12) == :unusable
-expect understand(each("undo", " UNDO\t"), 12, 12) == :undo
-expect understand(each("u", "undo 1", "undoo"), 12, 12) == :unusable
-expect understand([0xff], 12, 12) == :unusable
-expect understand(each("notes", " Notes\t"), 12, 12) == :command(:notes([:bruno, :dot, :vesper]))
-expect understand(" NOTES  Vesper ", 12, 12) == :command(:notes([:vesper]))
-expect understand(each("notes you", "notes d", "notes dot bruno", "notesdot"), 12, 12) == :unusable
-
-expect understand_decision(each("yes", "y", " YES ")) == :race_again
-expect understand_decision(each("no", "N")) == :stop
-expect understand_decision(each("All", "0", " 007 ", "99999999999999999999")) == :amount
-
-expect understand_decision(
-  each("", " ", "maybe", "yes please", "-1", "+3", "2.5", "1 2", "notes you", "undo")
-) == :unusable

@@ -7,7 +7,7 @@ import ./gestures { Gesture, Gestures }
 import ./hill { Beetle, Dung, Hill, Play }
 import ./notebook { Notebook, Scene }
 import ./poster
-import ./prompt { Reply }
+import ./prompt { TurnAnswer }
 import ./rivals { Rival, Sealed }
 import ./story
 import ./voices
@@ -53,7 +53,13 @@ fn ask_boast(edit input: io.Reader, now: Hill, notes: Notebook, scene: Scene) ->
   }
 }
 
-fn ask_bid(edit input: io.Reader, now: Hill, boast: Dung, notes: Notebook, scene: Scene) -> Reply {
+fn ask_bid(
+  edit input: io.Reader,
+  now: Hill,
+  boast: Dung,
+  notes: Notebook,
+  scene: Scene,
+) -> TurnAnswer {
   claim if succeeds and result is :amount(bid) { bid <= now.ball(:you) }
   claim if succeeds {
     last prompt.ask_amount(_, _, now.ball(:you), now.ball(:you)) returned typed and result == typed
@@ -89,8 +95,8 @@ fn Race.ask_play(
   loop {
     invariant is_last_boast(boast, first_boast)
 
-    reply = ask_bid(edit input, @hill, boast, notes, scene)
-    if reply is :amount(bid) { return Play { boast, bid } }
+    answer = ask_bid(edit input, @hill, boast, notes, scene)
+    if answer is :amount(bid) { return Play { boast, bid } }
 
     Console.print("You take back your boast of {boast}.")
     boast = ask_boast(edit input, @hill, notes, scene)

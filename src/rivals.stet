@@ -159,11 +159,16 @@ fn vesper_moves(hill: Hill, boasted: Dung) -> Move {
   Move { bid: if hill.was_passed(:vesper) { boasted / 2 } else { boasted } }
 }
 
-// Bruno tops the loudest boast by one if that's cheap enough, and otherwise shaves one off his own.
-fn bruno_moves(hill: Hill, boasted: Dung, loudest: Dung, edit rng: Rng) -> Move {
+// What Bruno's horn stands for: one more than the most that he expects from anyone else.
+fn bruno_price(hill: Hill, boasts: Boasts, your_boast: Dung, your_last: Play?) -> Size {
+  max(you_or_vesper(hill, boasts, your_boast, your_last), boasts.dot) + 1
+}
+
+// Bruno bids his price if that's cheap enough, and otherwise shaves one off his own boast.
+fn bruno_moves(hill: Hill, boasted: Dung, price: Size, edit rng: Rng) -> Move {
   worth = budget(hill, :bruno, edit rng)
-  if loudest + 1 <= min(hill.ball(:bruno), worth + 1) {
-    Move { bid: loudest + 1, tell: :lowered_horn }
+  if price <= min(hill.ball(:bruno), worth + 1) {
+    Move { bid: price, tell: :lowered_horn }
   } else {
     Move { bid: max(boasted - 1, 0) }
   }
@@ -229,7 +234,8 @@ pub fn seal(hill: Hill, boasts: Boasts, your_boast: Dung, your_last: Play?, edit
   // Dot draws on `rng` before Bruno does. Swapping them would change how seeds play.
   expected = you_or_vesper(hill, boasts, your_boast, your_last)
   dot = dot_moves(hill, max(expected, boasts.bruno), edit rng)
-  bruno = bruno_moves(hill, boasts.bruno, max(expected, boasts.dot), edit rng)
+  his_price = bruno_price(hill, boasts, your_boast, your_last)
+  bruno = bruno_moves(hill, boasts.bruno, his_price, edit rng)
   Sealed { boasts, bruno, dot, vesper: vesper_moves(hill, boasts.vesper) }
 }
 
@@ -244,8 +250,7 @@ pub fn Sealed.tell(self, rival: Rival) -> Tell? {
 // Whether Bruno's horn would stand for another bid than his, if you read it by a boast that you
 // made after he sealed. You could work that out from what you've seen, so it gives nothing away.
 pub fn Sealed.would_horn_mislead(self, hill: Hill, new_boast: Dung, your_last: Play?) -> Bool {
-  loudest = max(you_or_vesper(hill, @boasts, new_boast, your_last), @boasts.dot)
-  @bruno.tell == :lowered_horn and @bruno.bid != loudest + 1
+  @bruno.tell == :lowered_horn and @bruno.bid != bruno_price(hill, @boasts, new_boast, your_last)
 }
 
 pub fn Sealed.reveal(self, yours: Play) -> Plays {

@@ -36,16 +36,18 @@ pub data Finish {
 
 // Returns none if the race stalls.
 pub fn race(take player: any Player, start: Hill, edit luck: Rng) -> Finish? {
+  proved require start.winner() is none
+
   var now = start, your_last: Play? = none, most_allowed: Dung = 0
   for turn in 1..stalled_at {
     most_allowed = max(most_allowed, now.boast_limit(:you))
     boasts = rivals.boast(now, edit luck)
     boast = min(player.choose_boast(now), now.boast_limit(:you))
+
+    // allow(slow-guard): it only looks at four beetles
     bids = rivals.seal(now, boasts, boast, your_last, edit luck)
     view = View { now, boasts, your_boast: boast, bids, your_last }
     yours = Play { boast, bid: min(player.choose_bid(view), now.ball(:you)) }
-
-    // allow(slow-guard): it only looks at four beetles
     now = now.settle(bids.reveal(yours)).hill
     your_last = yours
     if now.winner() is some(winner) { return Finish { winner, turns: turn, most_allowed } }
