@@ -4,11 +4,11 @@ import colors { ColorSupport }
 import io
 import random { Rng }
 import ./gestures { Gesture, Gestures }
-import ./hill { Beetle, Dung, Hill, Play }
+import ./hill { Beetle, Dung, Hill, Play, Plays }
 import ./notebook { Notebook, Scene }
 import ./poster
 import ./prompt { TurnAnswer }
-import ./rivals { Rival, Sealed }
+import ./rivals { Boasts, Rival, Sealed }
 import ./story
 import ./voices
 
@@ -85,7 +85,7 @@ fn Race.ask_play(
   notes: Notebook,
   seen: Gestures,
 ) -> Play {
-  // Only your last boast counts.
+  // The proofs of `Race.play_turn` build on these.
   claim if succeeds { is_last_boast(result.boast, first_boast) }
   claim if succeeds { last ask_bid returned :amount(bid) and result.bid == bid }
   claim if succeeds { result.bid <= @hill.ball(:you) }
@@ -121,61 +121,72 @@ fn show_gestures(bids: Sealed, edit wording: Rng) -> Gestures {
   })
 }
 
+// These are the boasts that the rivals made, the luck that was left after that, and the only boast
+// that you've given so far.
+spec fn follows_boasts(theirs: Boasts, yours: Dung, luck: Rng) -> Bool {
+  last rivals.boast returned theirs
+    and every rivals.boast(_, left) returned _ { luck == left }
+    and ask_boast.calls.size == 1
+    and last ask_boast returned yours
+}
+
+// These are the plays that the rivals sealed, with your last boast and your bid.
+spec fn were_committed(plays: Plays) -> Bool {
+  last rivals.seal returned bids
+    and last ask_boast returned boast
+    and last ask_bid returned :amount(bid)
+    and plays == bids.reveal(Play { boast, bid })
+}
+
+// These gestures and plays were shown, and the turn was settled on this hill with those plays.
+spec fn was_shown_and_settled(now: Hill, seen: Gestures, plays: Plays) -> Bool {
+  last show_gestures returned seen
+    and last poster.lines(shown, _) returned _
+    and last Hill.settle(settled_on, settled) returned _
+    and plays == shown == settled
+    and now == settled_on
+}
+
 fn Race.play_turn(edit self, edit input: io.Reader, edit notes: Notebook) {
   require @hill.winner() is none
 
-  // Rivals never peek: they seal their bids once, before you're asked for yours, and the turn is
-  // settled with those bids and the one that you gave. Only your last boast counts.
-  claim before ask_bid(_, _, _) { rivals.seal returned _ }
-  claim rivals.seal.calls.size <= 1
-  claim before rivals.seal { Hill.settle never called }
-  claim before Hill.settle(_, plays) {
-    last rivals.seal returned bids
-      and last ask_boast returned boast
-      and last ask_bid returned :amount(bid)
-      and plays == bids.reveal(Play { boast, bid })
+  // You're asked for a boast and a bid by turns, within this hill's limits, and for nothing else.
+  claim before ask_boast(_, now) {
+    now == old @hill and ask_boast.calls.size == ask_bid.calls.size
   }
 
-  // `Stdin` is only read to ask for your boast and your bid. You're asked for another boast exactly
-  // when you take one back, and for nothing more once you've bid.
+  claim before ask_bid(_, now) {
+    now == old @hill and ask_boast.calls.size == ask_bid.calls.size + 1
+  }
+
   claim never uses prompt.ask_amount except [ask_boast, ask_bid]
   claim never uses Stdin except [prompt.ask_amount]
-  claim before ask_boast { ask_boast.calls.size == ask_bid.calls.size }
-  claim before ask_bid { ask_boast.calls.size == ask_bid.calls.size + 1 }
-  claim before prompt.ask_amount { ask_bid never returned :amount(_) }
-  claim before ask_boast(_, now) { now == old @hill }
-  claim before ask_bid(_, now, _) { now == old @hill }
 
-  // The turn is settled on the hill that it began with, and with the last boast that you gave.
-  claim before Hill.settle(now, plays) {
-    now == old @hill and last ask_boast returned boast and plays.by(:you).boast == boast
+  // Nothing is asked once you've bid or the bids are shown, so `undo` can't reach such a turn.
+  claim before prompt.ask_amount {
+    ask_bid never returned :amount(_) and poster.lines never called
   }
 
-  // The rivals go by that hill, their boasts, your first one and your last play.
-  claim before rivals.boast(now, _) { now == old @hill }
-  claim before rivals.seal(now, boasts, boast, remembered, _) {
-    now == old @hill
-      and remembered == old @your_last
-      and last rivals.boast returned made
-      and boasts == made
-      and ask_boast.calls.size == 1
-      and last ask_boast returned given
-      and boast == given
-  }
+  // Rivals never peek: they seal their bids once, before you're asked for yours.
+  claim rivals.seal.calls.size <= 1
+  claim before ask_bid { rivals.seal returned _ }
 
-  // Piped answers can be seen in the reader's buffer without using `Stdin`. They can't reach the
-  // rivals by way of their luck, since only the rivals' own draws change that.
-  claim before rivals.boast(_, luck) { luck == old @decisions }
-  claim before rivals.seal(_, _, _, _, luck) {
-    every rivals.boast(_, left) returned _ { luck == left }
+  // They go by this hill, their boasts, your first boast and your last play. Only their own draws
+  // change their luck, so it can't carry them a piped answer from the reader's buffer.
+  claim before rivals.boast(now, luck) { now == old @hill and luck == old @decisions }
+  claim before rivals.seal(now, boasts, boast, remembered, luck) {
+    now == old @hill and remembered == old @your_last and follows_boasts(boasts, boast, luck)
   }
 
   claim if succeeds {
     every rivals.seal(_, _, _, _, left) returned _ { @decisions == left }
   }
 
-  // The turn is settled once, and the race keeps the hill that it left and the play that you made.
+  // The turn is settled once, on this hill, with the sealed bids, your last boast and your bid.
   claim Hill.settle.calls.size <= 1
+  claim before Hill.settle(now, plays) { now == old @hill and were_committed(plays) }
+
+  // The race keeps the hill that the turn left, and the play that you made.
   claim if succeeds {
     last Hill.settle(_, plays) returned outcome
       and @hill == outcome.hill
@@ -183,22 +194,13 @@ fn Race.play_turn(edit self, edit input: io.Reader, edit notes: Notebook) {
       and @turn == old @turn + 1
   }
 
-  // `undo` can't reach a turn whose bids have been shown, since it has no questions left by then.
-  claim before prompt.ask_amount { poster.lines never called and Hill.settle never called }
-
-  // The notebook never gives away a sealed bid. At every question it holds only earlier turns, and
-  // this one is entered once, after its bids are shown, just as it was shown and settled.
+  // The notebook never gives away a sealed bid: at every question it holds only earlier turns.
   claim before prompt.ask_amount(_, _, _, _, read_out, _) { identical(read_out, old notes) }
+
+  // It gains this turn once, just as it was shown and settled, and nothing else.
   claim Notebook.enter.calls.size <= 1
-  claim before Notebook.enter(earlier, now, entered, plays) {
-    identical(earlier, old notes)
-      and last show_gestures returned seen
-      and entered == seen
-      and last poster.lines(shown, _) returned _
-      and plays == shown
-      and last Hill.settle(settled_on, settled) returned _
-      and now == settled_on
-      and plays == settled
+  claim before Notebook.enter(earlier, now, seen, plays) {
+    identical(earlier, old notes) and was_shown_and_settled(now, seen, plays)
   }
 
   claim if succeeds {
