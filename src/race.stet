@@ -1,5 +1,4 @@
 // Runs a race at the terminal.
-import arrays
 import colors { ColorSupport }
 import io
 import random { Rng }
@@ -106,6 +105,12 @@ fn Race.ask_play(
   }
 }
 
+fn show_gesture(rival: Rival, bids: Sealed, edit wording: Rng) -> Gesture {
+  gesture = Gesture(bids.tell(rival), edit wording)
+  Console.print(gesture.line(rival, edit wording))
+  gesture
+}
+
 fn show_gestures(bids: Sealed, edit wording: Rng) -> Gestures {
   // The notebook is given the result, so each gesture in it has to have been printed.
   claim every rival: Rival {
@@ -114,11 +119,10 @@ fn show_gestures(bids: Sealed, edit wording: Rng) -> Gestures {
     }
   }
 
-  arrays.map(Rival.all, rival => {
-    gesture = Gesture(bids.tell(rival), edit wording)
-    Console.print(gesture.line(rival, edit wording))
-    gesture
-  })
+  bruno = show_gesture(:bruno, bids, edit wording)
+  dot = show_gesture(:dot, bids, edit wording)
+  vesper = show_gesture(:vesper, bids, edit wording)
+  [bruno, dot, vesper]
 }
 
 // These are the boasts that the rivals made, the luck that was left after that, and the only boast
